@@ -1,0 +1,60 @@
+// What a coordinator fixes when they announce a lottery, before any profile comes in.
+import json { Json }
+
+// Names a county or a village, in paths and in what's hashed. It has only one spelling, so that
+// nothing can be entered twice by a change of case.
+pub type Code = Text where is_code(it), "must be 1 to 64 lower-case letters, digits or hyphens"
+
+fn is_code(text: Str) -> Bool {
+  1 <= text.size <= 64 and text.bytes.all(byte => byte is 'a'..='z' | '0'..='9' | '-')
+}
+
+pub type Name = Text where is_name(it), "must be one line of 1 to 200 bytes"
+
+fn is_name(text: Str) -> Bool {
+  text.size <= 200 and not text.is_blank() and text.bytes.all(byte => byte >= ' ')
+}
+
+pub type Hundredths = Decimal(2)
+pub type Percent = Hundredths where 0 <= it <= 100
+
+// How far any two waves of a county may differ.
+pub data Limits {
+  size_gap: Percent,     // in households, as a percentage of the larger wave's
+  poverty_gap: Percent,  // in the share of households that are poor, in percentage points
+  phone_gap: Percent,    // in the share of households that have a phone, in percentage points
+}
+
+// A quota, which bounds the time that a county's draw can take.
+pub const max_villages_per_county = 5_000
+
+// The most villages that a wave can enroll.
+pub type Capacity = Int where 1 <= it <= max_villages_per_county
+pub type Capacities = List<Capacity> where 1 <= it.size <= 24, "must list 1 to 24 waves"
+
+pub data County { code: Code, capacities: Capacities }
+
+pub type Counties = List<County>
+  where 1 <= it.size <= 47 and are_distinct(it), "must list 1 to 47 different counties"
+
+fn are_distinct(counties: [County]) -> Bool {
+  counties.all(county => counties.count(other => other.code == county.code) == 1)
+}
+
+pub type Meters = Int where 0 <= it <= 100_000
+pub type ScheduleCount = Int where 1 <= it <= 100_000
+
+pub data Plan {
+  title: Name,
+  deadline: Moment,          // Profiles are taken until then, and closing has to wait until then.
+  nearby_meters: Meters,     // Villages that are at most this far apart start together.
+  schedules: ScheduleCount,  // How many to generate in each county.
+  limits: Limits,
+  counties: Counties,
+}
+
+pub Plan is Json
+
+pub fn Plan.county(self, code: Str) -> County? {
+  @counties.first_where(county => county.code == code)
+}

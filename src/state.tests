@@ -1,0 +1,33 @@
+// These tests break each rule in `State.rules` on purpose. The routes never do, so nothing else
+// would notice if a rule were weakened or removed.
+import ./samples { sample_plan }
+
+fn is_allowed(
+  before: State,
+  make_edit: fn(edit State),
+  by: Str = "ann",
+  at: Moment = Moment.epoch(),
+) -> Bool {
+  var after = copy before, tx = saved_state.fake_tx(by, at)
+  make_edit(edit after)
+  saved_state.run_rules(before, after, edit tx)
+  tx.broken_rule is none
+}
+
+fn announced() -> State {
+  var state = State {}
+  state.lotteries.insert("lake", Lottery { plan: sample_plan() })
+  state
+}
+
+fn State.edit_lottery(edit self, change: fn(edit Lottery)) {
+  expect @lotteries.update("lake", change)
+}
+
+test "a plan is never changed or removed" {
+  expect is_allowed(State {}, state => state = announced())
+  expect not is_allowed(announced(), state => state.lotteries.remove("lake"))
+  expect not is_allowed(announced(), state => {
+    state.edit_lottery(lottery => lottery.plan.limits.size_gap = 21)
+  })
+}
