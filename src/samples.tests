@@ -1,6 +1,7 @@
 // Values that several files of tests share.
 import time
 import ./plan { County, Limits, Plan }
+import ./village { Degrees, HouseholdCount, Households, Profile, Village }
 
 pub const no_limits = Limits { size_gap: 100, poverty_gap: 100, phone_gap: 100 }
 
@@ -16,5 +17,25 @@ pub fn sample_plan() -> Plan {
       County { code: "siaya", capacities: [2, 2] },
       County { code: "busia", capacities: [1, 1] },
     ],
+  }
+}
+
+// A village on the equator. Each step east is 111 meters.
+pub fn village_at(
+  steps_east: Int,
+  households: Households = 100,
+  poor: HouseholdCount = 0,
+  phones: HouseholdCount = 0,
+) -> Village {
+  Village {
+    code: "v{steps_east}",
+    profile: Profile {
+      name: "Village {steps_east}",
+      latitude: 0,
+      longitude: Degrees.units(34_000_000 + steps_east * 1_000),
+      households,
+      poor_households: poor,
+      phone_households: phones,
+    },
   }
 }

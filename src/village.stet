@@ -1,0 +1,83 @@
+// A village's profile, and the groups of nearby villages that start together.
+import graph
+import json { Json }
+import ./plan { Code, Meters, Name, max_villages_per_county }
+
+// These ranges are a box around Kenya, so they also catch a swapped pair.
+pub type Degrees = Decimal(6)
+pub type Latitude = Degrees where -5 <= it <= 5.5
+pub type Longitude = Degrees where 33.5 <= it <= 42
+
+pub type Households = Int where 1 <= it <= 100_000
+pub type HouseholdCount = Int where 0 <= it <= 100_000
+
+pub data Profile {
+  name: Name,
+  latitude: Latitude,
+  longitude: Longitude,
+  households: Households,
+  poor_households: HouseholdCount,
+  phone_households: HouseholdCount,
+}
+  where poor_households <= households and phone_households <= households,
+    "can't have more poor_households or phone_households than households"
+
+pub Profile is Json
+
+pub data Village { code: Code, profile: Profile }
+
+// So near the equator, a degree is within half a percent of 111 km in either direction. Whole
+// numbers give every auditor the same groups, which trigonometry in floats might not.
+const millimeters_per_microdegree = 111
+
+pub fn are_nearby(a: Profile, b: Profile, meters: Meters) -> Bool {
+  north = (a.latitude.units - b.latitude.units) * millimeters_per_microdegree
+  east = (a.longitude.units - b.longitude.units) * millimeters_per_microdegree
+  reach = meters * 1_000
+  north * north + east * east <= reach * reach
+}
+
+// `labels` has a number for each village, such as its group or its wave.
+pub spec fn keeps_neighbors_together(villages: [Village], meters: Meters, labels: [Size]) -> Bool {
+  labels.size == villages.size and every i in 0..villages.size {
+    every j in 0..i {
+      if are_nearby(villages[i].profile, villages[j].profile, meters) { labels[i] == labels[j] }
+    }
+  }
+}
+
+// Returns each village's leader, which is the position of the first village in its group. Groups
+// chain: a neighbor's neighbor has to start at the same time too.
+pub fn find_leaders(villages: [Village], meters: Meters) -> List<Size> {
+  require villages.size <= max_villages_per_county
+  claim keeps_neighbors_together(villages, meters, result)
+
+  var groups = graph.UnionFind.new()
+  for i in 0..villages.size {
+    invariant every done in 0..i { is_joined(groups, villages, meters, done, done) }
+
+    for j in 0..i {
+      invariant every done in 0..i { is_joined(groups, villages, meters, done, done) }
+      invariant is_joined(groups, villages, meters, i, j)
+
+      if are_nearby(villages[i].profile, villages[j].profile, meters) { _ = groups.union(i, j) }
+    }
+  }
+
+  groups.labels(villages.size)
+}
+
+// The village at `i` shares a group with each of its neighbors among the first `count`.
+spec fn is_joined(
+  groups: graph.UnionFind,
+  villages: [Village],
+  meters: Meters,
+  i: Int,
+  count: Int,
+) -> Bool {
+  0 <= count <= i < villages.size and every j in 0..count {
+    if are_nearby(villages[i].profile, villages[j].profile, meters) {
+      groups.smallest_in_set(i) == groups.smallest_in_set(j)
+    }
+  }
+}
