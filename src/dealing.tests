@@ -1,0 +1,31 @@
+import ./samples { village_at }
+
+test "a group goes whole into the only wave that can hold it" {
+  groups = Groups([0, 1, 100, 2].map(step => village_at(step)), 1_000)
+  schedules = List.filled_by(20, number => groups.deal([1, 3], "{number}"))
+  expect schedules.any(schedule => schedule is not none)
+  expect schedules.all(schedule => schedule is none or schedule is some([1, 1, 0, 1]))
+}
+
+test "a group is never split to make it fit" {
+  groups = Groups([0, 1, 2].map(step => village_at(step)), 1_000)
+  expect groups.deal([2, 2], "{each(0..10)}") is none
+}
+
+test "spare capacity doesn't make the waves uneven" {
+  groups = Groups(List.filled_by(12, i => village_at(i)), 0)
+  schedule = groups.deal([100, 5, 50], "{each(0..10)}") else panic("there's room")
+  expect [0, 1, 2].all(wave => schedule.count(it => it == wave) == 4)
+}
+
+test "with equal capacities, a village's size, group and position don't help it go first" {
+  villages = [(0, 900), (1, 10), (2, 10), (100, 5), (200, 50), (300, 400), (400, 2_000)].map(
+    ((step, households)) => village_at(step, households)
+  )
+  groups = Groups(villages, 1_000)
+  schedules = List.filled_by(6_000, number => {
+    groups.deal([4, 4, 4], "{number}") else panic("there's room")
+  })
+
+  for i in 0..villages.size { expect 1_880 < schedules.count(it => it[i] == 0) < 2_120 }
+}
