@@ -1,0 +1,87 @@
+import ./plan { Capacities, Limits }
+import ./samples { no_limits, sample_plan, village_at }
+
+fn outcome_of(
+  villages: [Village],
+  capacities: Capacities,
+  limits: Limits,
+  seed: Str = "seed",
+) -> Outcome {
+  draw_county(
+    Plan { ..sample_plan(), limits },
+    County { code: "siaya", capacities },
+    villages,
+    seed,
+  )
+}
+
+fn Outcome.issued(self) -> Draw {
+  :drawn(draw) = self else panic("no draw was issued")
+  draw
+}
+
+test "the poor villages are spread over the waves" {
+  villages = [village_at(0, poor: 90), village_at(10, poor: 90), village_at(20), village_at(30)]
+  limits = Limits { ..no_limits, poverty_gap: 5 }
+  draw = outcome_of(villages, [2, 2], limits, "{each(0..20)}").issued()
+  expect draw.placements[0].wave != draw.placements[1].wave
+  expect draw.kept < sample_plan().schedules
+  expect draw.placements[0].times_first + draw.placements[1].times_first == draw.kept
+}
+
+test "no draw is issued when the plan can't be met" {
+  pair = [village_at(0, phones: 80), village_at(10)]
+  expect outcome_of([], [1], no_limits) == :no_draw(:too_few_villages)
+  expect outcome_of(pair, [1, 1, 1], no_limits) == :no_draw(:too_few_villages)
+  expect outcome_of(pair, [1], no_limits) == :no_draw(:too_many_villages)
+  expect outcome_of(pair, [2, 2], Limits { ..no_limits, phone_gap: 79.99 })
+    == :no_draw(:no_schedule_kept)
+  expect outcome_of(pair, [2, 2], Limits { ..no_limits, phone_gap: 80 }) is :drawn(_)
+
+  neighbors = [village_at(0), village_at(1)]
+  expect outcome_of(neighbors, [1, 1], no_limits) == :no_draw(:no_schedule_kept)
+  expect outcome_of(neighbors, [2, 2], no_limits) == :no_draw(:no_schedule_kept)
+}
+
+test "a group that the first wave can't hold is shown to have no chance" {
+  draw = outcome_of([0, 1, 50].map(step => village_at(step)), [1, 2], no_limits).issued()
+  expect draw.placements == [
+    Placement { code: "v0", group: "v0", wave: 1, times_first: 0 },
+    Placement { code: "v1", group: "v0", wave: 1, times_first: 0 },
+    Placement { code: "v50", group: "v50", wave: 0, times_first: draw.kept },
+  ]
+}
+
+test "over many seeds, villages go first as often as their chances say" {
+  villages = [(0, 100), (1, 100), (20, 300), (30, 50), (40, 150), (50, 200)].map(
+    ((step, households)) => village_at(step, households)
+  )
+  limits = Limits { ..no_limits, size_gap: 70 }
+  draws = List.filled_by(1_000, seed => outcome_of(villages, [2, 4], limits, "{seed}").issued())
+  for i in 0..villages.size {
+    promised = draws.sum(draw => draw.placements[i].times_first * 1_000 / draw.kept) / 1_000
+    went_first = draws.count(draw => draw.placements[i].wave == 0)
+    expect (went_first - promised).abs() < 50  // About three standard deviations.
+  }
+}
+
+type Step = Int where 0 <= it <= 200
+type WaveCount = Int where 1 <= it <= 5
+
+test "with room, no limits and a group for each wave, there's always a draw" (
+  spots: List<(Step, u8)>,
+  wave_count: WaveCount,
+) {
+  villages = spots.map(((step, size)) => village_at(step, Int(size) + 1, size))
+  group_count = Set.of(village.find_leaders(villages, sample_plan().nearby_meters)).size
+  outcome = outcome_of(villages, List.filled(wave_count, 5_000), no_limits)
+  expect (outcome is :drawn(_)) == (group_count >= wave_count)
+  if outcome is :drawn(draw) {
+    expect draw.kept == sample_plan().schedules
+    expect draw.placements.all(it => if it.wave == 0 {
+      it.times_first > 0
+    } else {
+      it.times_first < draw.kept
+    })
+  }
+}
