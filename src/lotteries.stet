@@ -1,20 +1,85 @@
-// The routes that announce a lottery and show it.
+// The routes that announce a lottery, show it and close it.
 import error
 import json { Json }
-import server/http { Created, Reply, Request, Response, Staff }
+import server/http { Anyone, Created, Reply, Request, Response, Staff }
 import server/verbs { Verbs }
+import ./paging { Listing, PageWanted }
 import ./plan { Plan }
-import ./state { Lottery, database }
+import ./seed { Hash, Revealed, Seed, new_secret }
+import ./state { Lottery, Stage, database }
 
-pub fn add_routes(edit router: http.Router<Text>) { router.write("POST /lotteries", announce) }
+pub fn add_routes(edit router: http.Router<Text>) {
+  router.write("POST /lotteries", announce)
+  router.read("GET /lotteries", list)
+  router.read("GET /lotteries/:id", show)
+  router.write("POST /lotteries/:id/close", close)
+}
 
-data LotteryView is Json { id: Text, plan: Plan }
+data LotteryView is Json {
+  id: Text,
+  stage: Stage,
+  plan: Plan,
+  coordinator_commitment: Hash,
+  service_commitment: Hash,
+  revealed: Revealed?,
+}
 
-fn announce(coordinator: Staff<Text>, request: Request, new_plan: Plan) -> Response {
+fn view_of(id: Str, lottery: Lottery, now: Moment) -> LotteryView {
+  LotteryView {
+    id,
+    stage: lottery.stage(now),
+    plan: lottery.plan,
+    coordinator_commitment: lottery.seed.coordinator_commitment,
+    service_commitment: lottery.seed.service_commitment(),
+    revealed: lottery.seed.revealed(),
+  }
+}
+
+data Announcement is Json { plan: Plan, coordinator_commitment: Hash }
+
+fn announce(coordinator: Staff<Text>, request: Request, new: Announcement) -> Response {
   database.write(request, coordinator, (state, tx) => {
-    error.check(tx.now < new_plan.deadline, "The deadline has to be in the future.")
+    error.check(tx.now < new.plan.deadline, "The deadline has to be in the future.")
     id = tx.new_id()
-    state.lotteries.insert(id, Lottery { plan: new_plan })
-    Created(LotteryView { id, plan: new_plan }).respond()
+    lottery = Lottery { plan: new.plan, seed: Seed(new.coordinator_commitment, new_secret()) }
+    if state.lotteries.has_conflict(id, lottery) {
+      fail error.conflict("Each lottery needs a secret of its own.", code: "secret_reused")
+    }
+
+    state.lotteries.insert(id, lottery)
+    Created(view_of(id, lottery, tx.now)).respond()
+  })
+}
+
+fn list(_: Anyone, request: Request, wanted: PageWanted) -> Listing<LotteryView> {
+  now = Clock.now()
+  database.read(request, state => {
+    page = state.lotteries.all()
+      .page(wanted.from, wanted.limit, (id, lottery) => view_of(id, lottery, now))
+    Listing { items: page.items, next: page.next }
+  })
+}
+
+fn show(_: Anyone, id: Str) -> LotteryView {
+  view_of(id, error.found(database.state().lotteries.get(id)), Clock.now())
+}
+
+data Closing is Json { coordinator_secret: Text }
+
+fn close(coordinator: Staff<Text>, request: Request, id: Str, closing: Closing) -> Response {
+  database.write(request, coordinator, (state, tx) => {
+    var lottery = error.found(state.lotteries.get(id))
+    match lottery.stage(tx.now) {
+      :open => fail error.conflict("The deadline hasn't come yet.", code: "too_early")
+      :closed => fail error.conflict("The seed is already revealed.", code: "already_closed")
+      :awaiting_secret => {}
+    }
+
+    if not lottery.seed.reveal_with(closing.coordinator_secret) {
+      fail error.bad_request("That secret doesn't match the commitment.", code: "wrong_secret")
+    }
+
+    state.lotteries.put(id, lottery)
+    http.json_of(200, view_of(id, lottery, tx.now))
   })
 }

@@ -2,6 +2,7 @@
 import json
 import server/scenarios { Reply, TestClient, anonymous, as_user, day, kill, start, wait }
 import ./samples { sample_plan }
+import ./seed { hash_of }
 
 with scenarios
 
@@ -20,7 +21,18 @@ fn enter(path: Str, name: Str) -> TestClient {
 fn sign_up(name: Str) -> TestClient { enter("/join", name) }
 fn log_in_coordinator() -> TestClient { enter("/login", "wanjiru") }
 
-fn announcement() -> Text { json.encode(sample_plan()) }
+fn announcement(phrase: Str = "heads") -> Text {
+  json.object().put("plan", sample_plan()).put("coordinator_commitment", hash_of(phrase)).finish()
+}
+
+// Returns the new lottery's path.
+fn announce(coordinator: TestClient, phrase: Str = "heads") -> Text {
+  "/lotteries/{coordinator.post("/lotteries", announcement(phrase)).text_at("id")}"
+}
+
+fn close(client: TestClient, lottery: Str, phrase: Str = "heads") -> Reply {
+  client.post("{lottery}/close", json.object().put("coordinator_secret", phrase).finish())
+}
 
 test "only a coordinator announces a lottery" {
   with_server(() => {
@@ -51,5 +63,42 @@ test "a plan that makes no sense is refused" {
     for (right, wrong) in mistakes {
       expect coordinator.post("/lotteries", announcement().replace(right, wrong)).status() == 400
     }
+  })
+}
+
+test "every lottery is listed in public, and needs a secret of its own" {
+  with_server(() => {
+    coordinator = log_in_coordinator()
+    for phrase in ["heads", "tails"] { _ = announce(coordinator, phrase) }
+    expect coordinator.post("/lotteries", announcement("heads")).text_at("error") == "secret_reused"
+
+    first = anonymous().get("/lotteries?limit=1")
+    rest = anonymous().get("/lotteries?from={first.text_at("next")}")
+    expect rest.int_at("items.size") == 1
+    expect rest.text_at("items.0.id") != first.text_at("items.0.id")
+  })
+}
+
+test "the seed is revealed once, after the deadline, by a coordinator who has the secret" {
+  with_server(() => {
+    coordinator = log_in_coordinator()
+    lottery = announce(coordinator)
+    announced = anonymous().get(lottery)
+    expect announced.text_at("stage") == "open"
+    expect close(coordinator, lottery).text_at("error") == "too_early"
+
+    wait(day)
+    expect close(sign_up("ann"), lottery).status() == 403
+    expect close(coordinator, lottery, "tails").text_at("error") == "wrong_secret"
+    waiting = coordinator.get(lottery)
+    expect waiting.text_at("stage") == "awaiting_secret"
+    expect close(coordinator, lottery).text_at("stage") == "closed"
+    expect close(coordinator, lottery).text_at("error") == "already_closed"
+
+    closed = anonymous().get(lottery)
+    service_secret = closed.text_at("revealed.service_secret")
+    expect hash_of(service_secret) == announced.text_at("service_commitment")
+    expect closed.text_at("revealed.seed") == hash_of("{service_secret}heads")
+    expect not announced.contains(service_secret) and not waiting.contains(service_secret)
   })
 }

@@ -2,12 +2,34 @@
 import server/saved_state { Tx }
 import server/store
 import ./plan { Plan }
+import ./seed { Seed }
 
 pub const coordinator_role = 1
 
-pub data Lottery { plan: Plan }
+pub data Lottery { plan: Plan, seed: Seed }
+pub type Stage = open | awaiting_secret | closed
 
-pub type State { pub lotteries: store.Table<Text, Lottery> = store.Table() }
+// The seed is looked at first, so that setting the clock back can't reopen a closed lottery.
+pub fn Lottery.stage(self, now: Moment) -> Stage {
+  claim (result is :closed) == @seed.is_revealed()
+
+  if @seed.is_revealed() { return :closed }
+  if now < @plan.deadline { :open } else { :awaiting_secret }
+}
+
+// A secret that two lotteries shared would be public as soon as one of them closed.
+pub data LotteryIndexes { commitment: store.Index<Text> }
+
+pub LotteryIndexes is store.Indexes<Text, Lottery> {
+  fn add_keys(edit self, _id: Text, lottery: Lottery) {
+    @commitment.add_unique(lottery.seed.coordinator_commitment)
+  }
+}
+
+pub type State {
+  pub lotteries: store.Table<Text, Lottery, store.InMemory, LotteryIndexes> = store.Table(),
+}
+
 pub State is store.Tables
 
 pub const database = saved_state.Database<State>.new()
@@ -22,6 +44,15 @@ pub State is saved_state.Stored {
       earlier is none or earlier?.plan == later?.plan
     })
 
-    tx.guard_rule("a lottery's plan is never changed or removed", plans_are_fixed)
+    kept_plans = tx.keeps_rule("a lottery's plan is never changed or removed", plans_are_fixed)
+    proved require kept_plans
+
+    seeds_are_fixed = lotteries.all_changes(before.lotteries, (_, earlier, later) => {
+      was = earlier else return true
+      later is some(lottery) and was.seed.may_become(lottery.seed)
+    })
+
+    kept_seeds = tx.keeps_rule("a seed is never replaced, and is revealed once", seeds_are_fixed)
+    proved require kept_seeds
   }
 }

@@ -16,7 +16,11 @@ fn is_allowed(
 
 fn announced() -> State {
   var state = State {}
-  state.lotteries.insert("lake", Lottery { plan: sample_plan() })
+  state.lotteries.insert("lake", Lottery {
+    plan: sample_plan(),
+    seed: Seed(seed.hash_of("heads"), "tails"),
+  })
+
   state
 }
 
@@ -30,4 +34,22 @@ test "a plan is never changed or removed" {
   expect not is_allowed(announced(), state => {
     state.edit_lottery(lottery => lottery.plan.limits.size_gap = 21)
   })
+}
+
+fn State.close(edit self) {
+  @edit_lottery(lottery => { expect lottery.seed.reveal_with("heads") })
+}
+
+fn closed(take state: State) -> State {
+  state.close()
+  state
+}
+
+test "a seed is never replaced or hidden again" {
+  deadline = sample_plan().deadline
+  expect is_allowed(announced(), state => state.close(), at: deadline)
+  expect not is_allowed(closed(announced()), state => state = announced(), at: deadline)
+
+  other = each(Seed(seed.hash_of("heads"), "edge"), Seed(seed.hash_of("edge"), "tails"))
+  expect not is_allowed(announced(), state => state.edit_lottery(lottery => lottery.seed = other))
 }
