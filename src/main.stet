@@ -10,11 +10,13 @@ import server/members
 import server/saved_state
 import ./accounts
 import ./lotteries
+import ./officers
 import ./state { coordinator_role, database }
 
 fn add_routes(edit router: http.Router<Text>) {
   accounts.add_routes(edit router)
   lotteries.add_routes(edit router)
+  officers.add_routes(edit router)
   router.health("/healthz", () => true)
 }
 
@@ -29,7 +31,7 @@ fn main() {
 
   http_config = http.Config {
     max_body: 65_536,
-    logged_params: ["id"],
+    logged_params: ["id", "county", "name"],
     staff_role: coordinator_role,
   }
 

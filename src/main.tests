@@ -102,3 +102,23 @@ test "the seed is revealed once, after the deadline, by a coordinator who has th
     expect not announced.contains(service_secret) and not waiting.contains(service_secret)
   })
 }
+
+test "a coordinator appoints and dismisses a county's officers" {
+  with_server(() => {
+    (coordinator, ann) = (log_in_coordinator(), sign_up("ann"))
+    lottery = announce(coordinator)
+    roster = "{lottery}/counties/siaya/officers"
+    expect ann.put("{roster}/ann", "").status() == 403
+    expect coordinator.put("{roster}/nobody", "").status() == 404
+    expect coordinator.put("{lottery}/counties/kitui/officers/ann", "").status() == 404
+
+    expect coordinator.put("{roster}/ann", "").status() == 204
+    expect coordinator.get(roster).json_at("items") == `[{"name":"ann"}]`
+    expect coordinator.get("{lottery}/counties/busia/officers").int_at("items.size") == 0
+    expect ann.get(roster).status() == 403 and ann.delete("{roster}/ann").status() == 403
+
+    expect coordinator.delete("{roster}/ann").status() == 204
+    expect coordinator.delete("{roster}/ann").status() == 404
+    expect coordinator.get(roster).int_at("items.size") == 0
+  })
+}

@@ -26,11 +26,25 @@ pub LotteryIndexes is store.Indexes<Text, Lottery> {
   }
 }
 
+pub data Officer { name: Text }
+
 pub type State {
   pub lotteries: store.Table<Text, Lottery, store.InMemory, LotteryIndexes> = store.Table(),
+
+  // By lottery, county and member.
+  pub officers: store.Table<(Text, Text, Text), Officer> = store.Table(),
 }
 
 pub State is store.Tables
+
+pub fn State.lottery_with_county(self, id: Str, county: Str) -> Lottery? {
+  lottery = try @lotteries.get(id)
+  if lottery.plan.county(county) is none { none } else { lottery }
+}
+
+pub fn State.is_officer(self, id: Str, county: Str, member_id: Str) -> Bool {
+  @officers.has((id, county, member_id))
+}
 
 pub const database = saved_state.Database<State>.new()
 
@@ -38,7 +52,7 @@ pub State is saved_state.Stored {
   keeps_members = true
 
   fn rules(before: State, after: State, edit tx: Tx) {
-    State { lotteries } = after
+    State { lotteries, officers } = after
 
     plans_are_fixed = lotteries.all_changes(before.lotteries, (_, earlier, later) => {
       earlier is none or earlier?.plan == later?.plan
@@ -54,5 +68,9 @@ pub State is saved_state.Stored {
 
     kept_seeds = tx.keeps_rule("a seed is never replaced, and is revealed once", seeds_are_fixed)
     proved require kept_seeds
+
+    is_untouched = lotteries.all_changes(before.lotteries, (_, _, _) => false)
+      and officers.all_changes(before.officers, (_, _, _) => false)
+    tx.guard_rule("only a coordinator runs a lottery", tx.role >= coordinator_role or is_untouched)
   }
 }

@@ -7,8 +7,9 @@ fn is_allowed(
   make_edit: fn(edit State),
   by: Str = "ann",
   at: Moment = Moment.epoch(),
+  role: Int = coordinator_role,
 ) -> Bool {
-  var after = copy before, tx = saved_state.fake_tx(by, at)
+  var after = copy before, tx = saved_state.fake_tx(by, at, role)
   make_edit(edit after)
   saved_state.run_rules(before, after, edit tx)
   tx.broken_rule is none
@@ -52,4 +53,13 @@ test "a seed is never replaced or hidden again" {
 
   other = each(Seed(seed.hash_of("heads"), "edge"), Seed(seed.hash_of("edge"), "tails"))
   expect not is_allowed(announced(), state => state.edit_lottery(lottery => lottery.seed = other))
+}
+
+fn State.appoint(edit self, name: Str) { @officers.put(("lake", "siaya", name), Officer { name }) }
+
+test "only a coordinator announces, appoints and closes" {
+  expect is_allowed(announced(), state => state.appoint("ann"))
+  expect not is_allowed(announced(), state => state.appoint("ann"), role: 0)
+  expect not is_allowed(State {}, state => state = announced(), role: 0)
+  expect not is_allowed(announced(), state => state.close(), at: sample_plan().deadline, role: 0)
 }
