@@ -7,16 +7,24 @@ import server/auth
 import server/config
 import server/http
 import server/members
+import server/private_rows
 import server/saved_state
+import ./access
 import ./accounts
 import ./lotteries
 import ./officers
+import ./profiles
 import ./state { coordinator_role, database }
+
+// A stored profile is opened only for its author, or once its lottery's seed is revealed. That
+// takes this claim and those of the two functions that it names.
+claim never uses private_rows.read_as except [access.open_as_author, access.open_in_public]
 
 fn add_routes(edit router: http.Router<Text>) {
   accounts.add_routes(edit router)
   lotteries.add_routes(edit router)
   officers.add_routes(edit router)
+  profiles.add_routes(edit router)
   router.health("/healthz", () => true)
 }
 
@@ -31,7 +39,7 @@ fn main() {
 
   http_config = http.Config {
     max_body: 65_536,
-    logged_params: ["id", "county", "name"],
+    logged_params: ["id", "county", "code", "name"],
     staff_role: coordinator_role,
   }
 

@@ -1,7 +1,9 @@
 // These tests run the real server on a simulated network, disk and clock.
 import json
+import tasks
 import server/scenarios { Reply, TestClient, anonymous, as_user, day, kill, start, wait }
-import ./samples { sample_plan }
+import ./samples { sample_plan, village_at }
+import ./village { Village }
 import ./seed { hash_of }
 
 with scenarios
@@ -120,5 +122,115 @@ test "a coordinator appoints and dismisses a county's officers" {
     expect coordinator.delete("{roster}/ann").status() == 204
     expect coordinator.delete("{roster}/ann").status() == 404
     expect coordinator.get(roster).int_at("items.size") == 0
+  })
+}
+
+fn new_officer(coordinator: TestClient, county: Str, name: Str) -> TestClient {
+  officer = sign_up(name)
+  expect coordinator.put("{county}/officers/{name}", "").status() == 204
+  officer
+}
+
+fn submit(officer: TestClient, county: Str, village: Village) -> Reply {
+  officer.put("{county}/villages/{village.code}", json.encode(village.profile))
+}
+
+// An open lottery, with Ann as an officer of Siaya. The two texts are paths.
+data Opened { coordinator: TestClient, ann: TestClient, lottery: Text, siaya: Text }
+
+fn open_lottery() -> Opened {
+  coordinator = log_in_coordinator()
+  lottery = announce(coordinator)
+  siaya = "{lottery}/counties/siaya"
+  Opened { coordinator, ann: new_officer(coordinator, siaya, "ann"), lottery, siaya }
+}
+
+test "a profile can be corrected until the deadline, and is sealed until closing" {
+  with_server(() => {
+    Opened { coordinator, ann, lottery, siaya } = open_lottery()
+    for step in [0, 10] { expect submit(ann, siaya, village_at(step)).status() == 201 }
+    expect ann.delete("{siaya}/villages/v10").status() == 204
+    receipt = submit(ann, siaya, village_at(0, 250))
+    expect receipt.status() == 200 and ann.get("{siaya}/villages/v0").body == receipt.body
+
+    wait(day)
+    expect submit(ann, siaya, village_at(0)).text_at("error") == "not_open"
+    expect ann.delete("{siaya}/villages/v0").text_at("error") == "not_open"
+    only_seal = json.object().put("code", "v0").put("seal", receipt.text_at("seal")).finish()
+    expect coordinator.get("{siaya}/villages").json_at("items") == "[{only_seal}]"
+
+    expect close(coordinator, lottery).status() == 200
+    expect anonymous().get("{siaya}/villages").json_at("items") == "[{receipt.body}]"
+  })
+}
+
+// server/two_worlds doesn't fit here, since a public seal is meant to differ with its profile.
+test "until closing, no route shows a profile or its salt to anyone but its officer" {
+  with_server(() => {
+    Opened { coordinator, ann, lottery, siaya } = open_lottery()
+    outsiders = [coordinator, new_officer(coordinator, siaya, "bo"), anonymous()]
+    first_seal = submit(ann, siaya, village_at(0)).text_at("seal")
+    receipt = submit(ann, siaya, village_at(0))
+    expect receipt.text_at("seal") != first_seal  // So a seal can't confirm a guess.
+
+    wait(each(0s, day))
+    hidden: List<Text> = ["Village 0", "households", "latitude", receipt.text_at("salt")]
+    paths = scenarios.served_routes().filter(route => route.0 == "GET").map(route => {
+      route.1.replace("/lotteries/:id", lottery).replace(":county", "siaya").replace(":code", "v0")
+    })
+
+    for text in hidden {
+      expect paths.any(path => ann.get(path).contains(text))
+      expect outsiders.all(client => not paths.any(path => client.get(path).contains(text)))
+    }
+  })
+}
+
+test "a village is its officer's until they're dismissed" {
+  with_server(() => {
+    Opened { coordinator, ann, lottery, siaya } = open_lottery()
+    bo = new_officer(coordinator, siaya, "bo")
+    expect submit(coordinator, siaya, village_at(0)).status() == 403
+    expect submit(ann, "{lottery}/counties/busia", village_at(0)).status() == 403
+    expect submit(ann, siaya, village_at(0)).status() == 201
+    expect submit(bo, siaya, village_at(0)).text_at("error") == "not_yours"
+    expect bo.delete("{siaya}/villages/v0").text_at("error") == "not_yours"
+
+    expect coordinator.delete("{siaya}/officers/ann").status() == 204
+    expect ann.get("{siaya}/villages/v0").text_at("error") == "not_an_officer"
+    expect submit(ann, siaya, village_at(0)).text_at("error") == "not_an_officer"
+    expect bo.get("{siaya}/villages/v0").text_at("error") == "not_yours"
+    expect submit(bo, siaya, village_at(0)).status() == 200
+  })
+}
+
+test "a village can't be entered in two counties, even at the same moment" {
+  with_server(() => {
+    Opened { coordinator, ann, lottery, siaya } = open_lottery()
+    busia = "{lottery}/counties/busia"
+    rivals = [(ann, siaya), (new_officer(coordinator, busia, "bo"), busia)]
+    statuses = simulate(only: [], () => {
+      tasks.map(rivals, ((officer, county)) => submit(officer, county, village_at(0)).status())
+    })
+
+    expect statuses.sorted() == [201, 409]
+  })
+}
+
+test "a profile that makes no sense is refused" {
+  with_server(() => {
+    Opened { ann, siaya, .. } = open_lottery()
+    body = json.encode(village_at(0, 100, poor: 61, phones: 72).profile)
+    mistakes = [
+      ("100", "0"),
+      ("61", "101"),
+      ("72", "101"),
+      ("72", "-1"),
+      ("34.", "0."),
+      (" ", `\n`),
+    ]
+    for (right, wrong) in mistakes {
+      expect ann.put("{siaya}/villages/v0", body.replace(right, wrong)).status() == 400
+    }
   })
 }

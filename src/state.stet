@@ -1,7 +1,8 @@
 // The stored data, and the rules that every change to it has to follow.
 import server/saved_state { Tx }
 import server/store
-import ./plan { Plan }
+import ./envelope { Envelope, VillageKey }
+import ./plan { Plan, max_villages_per_county }
 import ./seed { Seed }
 
 pub const coordinator_role = 1
@@ -28,11 +29,23 @@ pub LotteryIndexes is store.Indexes<Text, Lottery> {
 
 pub data Officer { name: Text }
 
+// A village that was entered in two counties would land in two waves.
+pub data EnvelopeIndexes { code: store.Index<(Text, Text)> }
+
+pub EnvelopeIndexes is store.Indexes<VillageKey, Envelope> {
+  fn add_keys(edit self, key: VillageKey, _envelope: Envelope) {
+    (id, _, code) = key
+    @code.add_unique((id, code))
+  }
+}
+
 pub type State {
   pub lotteries: store.Table<Text, Lottery, store.InMemory, LotteryIndexes> = store.Table(),
 
   // By lottery, county and member.
   pub officers: store.Table<(Text, Text, Text), Officer> = store.Table(),
+
+  pub envelopes: store.Table<VillageKey, Envelope, store.InMemory, EnvelopeIndexes> = store.Table(),
 }
 
 pub State is store.Tables
@@ -40,6 +53,10 @@ pub State is store.Tables
 pub fn State.lottery_with_county(self, id: Str, county: Str) -> Lottery? {
   lottery = try @lotteries.get(id)
   if lottery.plan.county(county) is none { none } else { lottery }
+}
+
+pub fn State.is_open(self, id: Str, now: Moment) -> Bool {
+  @lotteries.get(id) is some(lottery) and lottery.stage(now) is :open
 }
 
 pub fn State.is_officer(self, id: Str, county: Str, member_id: Str) -> Bool {
@@ -52,7 +69,7 @@ pub State is saved_state.Stored {
   keeps_members = true
 
   fn rules(before: State, after: State, edit tx: Tx) {
-    State { lotteries, officers } = after
+    State { lotteries, officers, envelopes } = after
 
     plans_are_fixed = lotteries.all_changes(before.lotteries, (_, earlier, later) => {
       earlier is none or earlier?.plan == later?.plan
@@ -72,5 +89,36 @@ pub State is saved_state.Stored {
     is_untouched = lotteries.all_changes(before.lotteries, (_, _, _) => false)
       and officers.all_changes(before.officers, (_, _, _) => false)
     tx.guard_rule("only a coordinator runs a lottery", tx.role >= coordinator_role or is_untouched)
+
+    only_while_open = envelopes.all_changes(before.envelopes, ((id, _, _), _, _) => {
+      lotteries.get(id) is some(lottery)
+        and not lottery.seed.is_revealed()
+        and tx.now < lottery.plan.deadline
+    })
+
+    kept_profiles =
+      tx.keeps_rule("no profile changes after the deadline or the reveal", only_while_open)
+    proved require kept_profiles
+
+    by_officers = envelopes.all_changes(before.envelopes, ((id, county, _), earlier, later) => {
+      author = earlier?.contents.owner else tx.user_id
+      before.is_officer(id, county, tx.user_id)
+        and (author == tx.user_id or not before.is_officer(id, county, author))
+        and (later is none or later?.contents.owner == tx.user_id)
+    })
+
+    kept_authors =
+      tx.keeps_rule("officers submit as themselves, and not over a colleague", by_officers)
+    proved require kept_authors
+
+    within_quota = envelopes.all_changes(before.envelopes, ((id, county, _), _, _) => {
+      envelopes.count_under((id, county)) <= max_villages_per_county
+    })
+
+    tx.guard_rule(
+      "a county keeps to its quota",
+      within_quota,
+      message: "This county has too many villages.",
+    )
   }
 }

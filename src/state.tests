@@ -1,6 +1,7 @@
 // These tests break each rule in `State.rules` on purpose. The routes never do, so nothing else
 // would notice if a rule were weakened or removed.
-import ./samples { sample_plan }
+import ./samples { sample_plan, village_at }
+import ./envelope { Contents }
 
 fn is_allowed(
   before: State,
@@ -62,4 +63,49 @@ test "only a coordinator announces, appoints and closes" {
   expect not is_allowed(announced(), state => state.appoint("ann"), role: 0)
   expect not is_allowed(State {}, state => state = announced(), role: 0)
   expect not is_allowed(announced(), state => state.close(), at: sample_plan().deadline, role: 0)
+}
+
+fn State.submit(edit self, code: Str, author: Str = "ann", salt: Str = "") {
+  key: VillageKey = ("lake", "siaya", code)
+  @envelopes.put(key, Envelope(key, author, Contents { profile: village_at(0).profile, salt }))
+}
+
+fn State.withdraw(edit self, code: Str) { @envelopes.remove(("lake", "siaya", code)) }
+
+// Ann and Bo are officers, and Ann has submitted one village.
+fn submitted() -> State {
+  var state = announced()
+  for name in ["ann", "bo"] { state.appoint(name) }
+  state.submit("v0")
+  state
+}
+
+type Step = add | correct | withdraw
+
+fn State.take_step(edit self, step: Step) {
+  match step {
+    :add => @submit("v1")
+    :correct => @submit("v0", salt: "new")
+    :withdraw => @withdraw("v0")
+  }
+}
+
+test "profiles are fixed at the deadline, and after the reveal whatever the clock says" {
+  (step, deadline) = (each(Step.all), sample_plan().deadline)
+  expect is_allowed(submitted(), state => state.take_step(step), at: deadline - 1ms)
+  expect not is_allowed(submitted(), state => state.take_step(step), at: deadline)
+  expect not is_allowed(closed(submitted()), state => state.take_step(step), at: deadline - 1ms)
+}
+
+test "officers submit as themselves, and not over a colleague" {
+  expect is_allowed(submitted(), state => state.submit("v1", "bo"), by: "bo")
+  expect not is_allowed(submitted(), state => state.submit("v1", "cy"), by: "cy")
+  expect not is_allowed(submitted(), state => state.submit("v1", "ann"), by: "bo")
+  expect not is_allowed(submitted(), state => state.submit("v0", "bo"), by: "bo")
+  expect not is_allowed(submitted(), state => state.withdraw("v0"), by: "bo")
+}
+
+test "a county has at most 5,000 villages" {
+  expect is_allowed(submitted(), state => for i in 1..5_000 { state.submit("v{i}") })
+  expect not is_allowed(submitted(), state => for i in 1..5_001 { state.submit("v{i}") })
 }
