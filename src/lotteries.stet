@@ -5,6 +5,7 @@ import server/http { Anyone, Created, Reply, Request, Response, Staff }
 import server/verbs { Verbs }
 import ./paging { Listing, PageWanted }
 import ./plan { Plan }
+import ./results
 import ./seed { Hash, Revealed, Seed, new_secret }
 import ./state { Lottery, Stage, database }
 
@@ -80,6 +81,7 @@ fn close(coordinator: Staff<Text>, request: Request, id: Str, closing: Closing) 
     }
 
     state.lotteries.put(id, lottery)
+    results.queue_draws(edit tx, id, lottery.plan)
     http.json_of(200, view_of(id, lottery, tx.now))
   })
 }

@@ -14,6 +14,7 @@ import ./accounts
 import ./lotteries
 import ./officers
 import ./profiles
+import ./results
 import ./state { coordinator_role, database }
 
 // A stored profile is opened only for its author, or once its lottery's seed is revealed. That
@@ -25,6 +26,7 @@ fn add_routes(edit router: http.Router<Text>) {
   lotteries.add_routes(edit router)
   officers.add_routes(edit router)
   profiles.add_routes(edit router)
+  results.add_routes(edit router)
   router.health("/healthz", () => true)
 }
 

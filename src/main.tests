@@ -1,7 +1,10 @@
 // These tests run the real server on a simulated network, disk and clock.
 import json
 import tasks
-import server/scenarios { Reply, TestClient, anonymous, as_user, day, kill, start, wait }
+import server/scenarios {
+  Reply, TestClient, anonymous, as_user, becomes_true, day, kill, move_clock, power_loss, start,
+  wait,
+}
 import ./samples { sample_plan, village_at }
 import ./village { Village }
 import ./seed { hash_of }
@@ -232,5 +235,57 @@ test "a profile that makes no sense is refused" {
     for (right, wrong) in mistakes {
       expect ann.put("{siaya}/villages/v0", body.replace(right, wrong)).status() == 400
     }
+  })
+}
+
+// Siaya's only balanced schedules put the neighbors v0 and v1 in one wave, and the rest in the
+// other. Busia has no villages.
+fn filled_lottery() -> Opened {
+  opened = open_lottery()
+  for (step, poor) in [(0, 80), (1, 20), (50, 45), (70, 60)] {
+    expect submit(opened.ann, opened.siaya, village_at(step, 100, poor)).status() == 201
+  }
+
+  opened
+}
+
+fn await_outcome(county: Str) -> Reply {
+  expect becomes_true(30m, () => anonymous().get("{county}/draw").text_at("status") != "pending")
+  anonymous().get("{county}/draw")
+}
+
+test "closing publishes each county's waves and chances, or why it has no draw" {
+  with_server(() => {
+    Opened { coordinator, lottery, siaya, .. } = filled_lottery()
+    wait(day)
+    expect anonymous().get("{siaya}/draw").body == `{"status":"pending"}`
+    expect anonymous().get("{lottery}/counties/kitui/draw").status() == 404
+    expect close(coordinator, lottery).status() == 200
+
+    drawn = await_outcome(siaya)
+    waves = List.filled_by(4, i => drawn.int_at("villages.{i}.wave"))
+    expect waves == [1, 1, 2, 2] or waves == [2, 2, 1, 1]
+    expect drawn.text_at("villages.1.group") == "v0"
+    expect drawn.int_at("waves.{waves[2] - 1}.poor_households") == 105
+    expect drawn.int_at("villages.0.times_first") + drawn.int_at("villages.2.times_first")
+      == drawn.int_at("schedules_kept")
+    expect await_outcome("{lottery}/counties/busia").body
+      == `{"status":"no_draw","reason":"too_few_villages"}`
+  })
+}
+
+test "a closed lottery outlasts a power failure and a clock that's set back" {
+  with_server(() => {
+    Opened { coordinator, ann, lottery, siaya } = filled_lottery()
+    wait(day)
+    expect close(coordinator, lottery).status() == 200
+    drawn = await_outcome(siaya)
+
+    power_loss()
+    move_clock(-12h)
+    start([])
+    expect submit(ann, siaya, village_at(90)).text_at("error") == "not_open"
+    expect close(coordinator, lottery).text_at("error") == "already_closed"
+    expect anonymous().get("{siaya}/draw").body == drawn.body
   })
 }

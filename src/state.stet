@@ -1,6 +1,7 @@
 // The stored data, and the rules that every change to it has to follow.
 import server/saved_state { Tx }
 import server/store
+import ./draw { Outcome }
 import ./envelope { Envelope, VillageKey }
 import ./plan { Plan, max_villages_per_county }
 import ./seed { Seed }
@@ -46,6 +47,9 @@ pub type State {
   pub officers: store.Table<(Text, Text, Text), Officer> = store.Table(),
 
   pub envelopes: store.Table<VillageKey, Envelope, store.InMemory, EnvelopeIndexes> = store.Table(),
+
+  // By lottery and county.
+  pub outcomes: store.Table<(Text, Text), Outcome> = store.Table(),
 }
 
 pub State is store.Tables
@@ -67,9 +71,10 @@ pub const database = saved_state.Database<State>.new()
 
 pub State is saved_state.Stored {
   keeps_members = true
+  keeps_jobs = true
 
   fn rules(before: State, after: State, edit tx: Tx) {
-    State { lotteries, officers, envelopes } = after
+    State { lotteries, officers, envelopes, outcomes } = after
 
     plans_are_fixed = lotteries.all_changes(before.lotteries, (_, earlier, later) => {
       earlier is none or earlier?.plan == later?.plan
@@ -120,5 +125,27 @@ pub State is saved_state.Stored {
       within_quota,
       message: "This county has too many villages.",
     )
+
+    outcomes_are_final = outcomes.all_old_rows(before.outcomes, _ => false)
+    kept_outcomes = tx.keeps_rule("a draw is never repeated or removed", outcomes_are_final)
+    proved require kept_outcomes
+
+    outcomes_fit = outcomes.all_changes(before.outcomes, ((id, county), _, later) => {
+      outcome = later else return true
+      after.may_publish(id, county, outcome)
+    })
+
+    tx.guard_rule("a draw follows the reveal, and has just its county's villages", outcomes_fit)
+  }
+}
+
+fn State.may_publish(self, id: Str, county: Str, outcome: Outcome) -> Bool {
+  lottery = @lottery_with_county(id, county) else return false
+  lottery.seed.is_revealed() and match outcome {
+    :no_draw(_) => true
+    :drawn(draw) => {
+      codes = @envelopes.all().under((id, county)).keys().map(key => key.2)
+      codes == draw.placements.map(placement => placement.code)
+    }
   }
 }

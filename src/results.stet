@@ -1,0 +1,123 @@
+// Runs each county's draw once the seed is revealed, and publishes it.
+import cores
+import error
+import json { Json }
+import tasks
+import server/http { Anyone, Request }
+import server/jobs
+import server/saved_state { Tx }
+import server/verbs { Verbs }
+import ./access
+import ./balance { Totals }
+import ./draw { Draw, NoDraw, Outcome, draw_county }
+import ./plan { Plan }
+import ./state { State, database }
+import ./village { Village }
+
+pub fn add_routes(edit router: http.Router<Text>) {
+  router.read("GET /lotteries/:id/counties/:county/draw", show)
+
+  // The largest draw takes longer than a job usually may.
+  options = jobs.Options {
+    give_up: :not_ever,
+    max_concurrent: 2,
+    try_timeout: 20m,
+    limits: tasks.Limits { cpu: :total(10m) },
+  }
+
+  router.background(() => PendingDraws {}.run(database, :exact, run_draw, save, options))
+}
+
+data PendingDraw { id: Text, county: Text }
+PendingDraw is Json { is_saved = true }
+
+data PendingDraws {}
+
+PendingDraws is jobs.Queue {
+  name = "draws"
+  Value = PendingDraw
+}
+
+// Call this in the change that reveals the seed. From then on each outcome is settled, so a job
+// that's run again after a crash can only find the same one.
+pub fn queue_draws(edit tx: Tx, id: Str, plan: Plan) {
+  for county in plan.counties {
+    PendingDraws {}.add(edit tx, id, PendingDraw { id, county: county.code })
+  }
+}
+
+fn run_draw(job: jobs.Job<PendingDraw>) -> Outcome {
+  state = database.state()
+  lottery = state.lotteries.get(job.value.id) else panic("a lottery is never removed")
+  county = lottery.plan.county(job.value.county) else panic("a plan never changes")
+  revealed = lottery.seed.revealed() else panic("draws are queued at the reveal")
+  villages = state.envelopes.all().under((job.value.id, county.code)).keys().map(key => {
+    contents = access.open_in_public(state, key) else panic("the reveal opens every envelope")
+    Village { code: key.2, profile: contents.profile }
+  })
+
+  cores.compute(() => draw_county(lottery.plan, county, villages, revealed.seed))
+    else fail error.unavailable("the draw was interrupted")
+}
+
+fn save(edit state: State, edit _tx: Tx, pending: PendingDraw, outcome: Outcome) {
+  state.outcomes.insert((pending.id, pending.county), outcome)
+}
+
+type OutcomeView = pending | drawn(DrawView) | no_draw(NoDrawView)
+OutcomeView is Json { tag = :member("status") }
+
+data NoDrawView { reason: NoDraw }
+
+data DrawView {
+  schedules_kept: Int,
+  chosen_schedule: Int,
+  waves: List<WaveView>,
+  villages: List<PlacementView>,
+}
+
+data WaveView {
+  wave: Int,
+  villages: Int,
+  households: Int,
+  poor_households: Int,
+  phone_households: Int,
+}
+
+type Chance = Decimal(6)
+data PlacementView { code: Text, group: Text, wave: Int, times_first: Int, chance_first: Chance }
+
+fn show(_: Anyone, request: Request, id: Str, county: Str) -> OutcomeView {
+  database.read(request, state => {
+    _ = error.found(state.lottery_with_county(id, county))
+    match state.outcomes.get((id, county)) {
+      none => OutcomeView.pending
+      some(:no_draw(reason)) => :no_draw(NoDrawView { reason })
+      some(:drawn(draw)) => :drawn(view_of(draw))
+    }
+  })
+}
+
+// The public counts waves from 1.
+fn view_of(draw: Draw) -> DrawView {
+  claim result.villages.size == draw.placements.size
+  claim every i, shown in result.villages {
+    shown.code == draw.placements[i].code and shown.wave == draw.placements[i].wave + 1
+  }
+
+  waves = List.filled_by(draw.waves.size, wave => {
+    Totals { villages, households, poor_households, phone_households } = draw.waves[wave]
+    WaveView { wave: wave + 1, villages, households, poor_households, phone_households }
+  })
+
+  placements = draw.placements.map(placement => PlacementView {
+    code: placement.code,
+    group: placement.group,
+    wave: placement.wave + 1,
+    times_first: placement.times_first,
+    chance_first: Chance.from_ratio(placement.times_first, draw.kept, :half_up)
+      else panic("a draw has kept a schedule"),
+  })
+
+  DrawView { schedules_kept: draw.kept, chosen_schedule: draw.chosen, waves, villages: placements }
+}
