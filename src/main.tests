@@ -1,10 +1,14 @@
 // These tests run the real server on a simulated network, disk and clock.
 import json
 import tasks
+import server/access_test { Customer }
+import server/request_search
 import server/scenarios {
   Reply, TestClient, anonymous, as_user, becomes_true, day, kill, move_clock, power_loss, start,
   wait,
 }
+import ./draw { draw_county }
+import ./plan { Plan }
 import ./samples { sample_plan, village_at }
 import ./village { Village }
 import ./seed { hash_of }
@@ -26,13 +30,14 @@ fn enter(path: Str, name: Str) -> TestClient {
 fn sign_up(name: Str) -> TestClient { enter("/join", name) }
 fn log_in_coordinator() -> TestClient { enter("/login", "wanjiru") }
 
-fn announcement(phrase: Str = "heads") -> Text {
-  json.object().put("plan", sample_plan()).put("coordinator_commitment", hash_of(phrase)).finish()
+fn announcement(phrase: Str = "heads", deadline: Moment? = none) -> Text {
+  plan = Plan { ..sample_plan(), deadline: deadline else sample_plan().deadline }
+  json.object().put("plan", plan).put("coordinator_commitment", hash_of(phrase)).finish()
 }
 
 // Returns the new lottery's path.
-fn announce(coordinator: TestClient, phrase: Str = "heads") -> Text {
-  "/lotteries/{coordinator.post("/lotteries", announcement(phrase)).text_at("id")}"
+fn announce(coordinator: TestClient, phrase: Str = "heads", deadline: Moment? = none) -> Text {
+  "/lotteries/{coordinator.post("/lotteries", announcement(phrase, deadline)).text_at("id")}"
 }
 
 fn close(client: TestClient, lottery: Str, phrase: Str = "heads") -> Reply {
@@ -239,11 +244,16 @@ test "a profile that makes no sense is refused" {
 }
 
 // Siaya's only balanced schedules put the neighbors v0 and v1 in one wave, and the rest in the
-// other. Busia has no villages.
+// other.
+fn siaya_villages() -> List<Village> {
+  [(0, 80), (1, 20), (50, 45), (70, 60)].map(((step, poor)) => village_at(step, 100, poor))
+}
+
+// Busia is left with no villages.
 fn filled_lottery() -> Opened {
   opened = open_lottery()
-  for (step, poor) in [(0, 80), (1, 20), (50, 45), (70, 60)] {
-    expect submit(opened.ann, opened.siaya, village_at(step, 100, poor)).status() == 201
+  for village in siaya_villages() {
+    expect submit(opened.ann, opened.siaya, village).status() == 201
   }
 
   opened
@@ -288,4 +298,89 @@ test "a closed lottery outlasts a power failure and a clock that's set back" {
     expect close(coordinator, lottery).text_at("error") == "already_closed"
     expect anonymous().get("{siaya}/draw").body == drawn.body
   })
+}
+
+test "at the deadline, one closing wins, and a last profile is either refused or drawn" {
+  with_server(() => {
+    Opened { coordinator, ann, lottery, siaya } = open_lottery()
+    for (step, households) in [(0, 100), (50, 95)] {
+      expect submit(ann, siaya, village_at(step, households)).status() == 201
+    }
+
+    early = each(0ms, 1ms, 1s)
+    wait(sample_plan().deadline - Clock.now() + 1ms - early)  // `wait` rounds down to whole ms.
+    statuses = simulate(only: [], () => tasks.map_index(3, i => {
+      if i == 0 { return submit(ann, siaya, village_at(90, 5)).status() }
+      wait(early)
+      close(coordinator, lottery).status()
+    }))
+
+    expect statuses[1..].sorted() == [200, 409]
+    expect (statuses[0], await_outcome(siaya).int_at("villages.size")) is (201, 3) | (409, 2)
+  })
+}
+
+test "whatever fails during closing, the draw is the one that the announced seed gives" {
+  with_server(() => {
+    Opened { coordinator, lottery, siaya, .. } = filled_lottery()
+    commitment = anonymous().get(lottery).text_at("service_commitment")
+    wait(day)
+    (closing, glimpse) = simulate(() => {
+      reply = close(coordinator, lottery)
+      wait(2s)
+      (reply, anonymous().get("{siaya}/draw"))
+    })
+
+    retry = close(coordinator, lottery)
+    if closing.end is :status(200) { expect retry.text_at("error") == "already_closed" }
+    drawn = await_outcome(siaya)
+    if glimpse.end is :status(200) and glimpse.text_at("status") != "pending" {
+      expect glimpse.body == drawn.body
+    }
+
+    closed = anonymous().get(lottery)
+    expect hash_of(closed.text_at("revealed.service_secret")) == commitment
+    (plan, seed_text) = (sample_plan(), closed.text_at("revealed.seed"))
+    expect draw_county(plan, plan.counties[0], siaya_villages(), seed_text) is :drawn(expected)
+      and expected.chosen == drawn.int_at("chosen_schedule")
+  })
+}
+
+// A "customer" is an open lottery and its officers. A finished one shows the tests how to close.
+fn set_up_customer(name: Str) -> Customer {
+  coordinator = log_in_coordinator()
+  siaya = "{announce(coordinator, name, Clock.now() + day * 1_000)}/counties/siaya"
+  officer = new_officer(coordinator, siaya, name)
+  spare = new_officer(coordinator, siaya, "{name}spare")
+  expect submit(officer, siaya, village_at(0)).status() == 201
+  expect officer.get("{siaya}/villages/v0").status() == 200
+
+  finished = announce(coordinator, "{name}'s earlier one", Clock.now() + 2s)
+  wait(3s)
+  expect close(coordinator, finished, "{name}'s earlier one").status() == 200
+
+  Customer {
+    people: [officer],
+    staff: [coordinator],
+    staff_only: [
+      "POST /lotteries",
+      "POST /lotteries/:id/close",
+      "/lotteries/:id/counties/:county/officers/*",
+    ],
+    leavers: [(spare, coordinator.new_request("DELETE", "{siaya}/officers/{name}spare", ""))],
+  }
+}
+
+test "an officer has no rights in another lottery, as a coordinator, or once dismissed" {
+  set_time_limit(5m)
+  access_test.run(with_server, set_up_customer, [
+    :shared("GET /lotteries"),
+    :shared("GET /lotteries/:id"),
+    :shared("GET /lotteries/:id/counties/:county/villages"),
+    :shared("GET /lotteries/:id/counties/:county/draw"),
+  ])
+}
+
+test "no sequence of requests breaks a rule" (search: request_search.Seed) {
+  request_search.run(with_server, search, set_up_customer)
 }
