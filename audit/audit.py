@@ -1,0 +1,228 @@
+#!/usr/bin/env python3
+"""Checks a lottery from what its service publishes, by following METHOD.md.
+
+    audit.py record LOTTERY_URL > record.json    before closing, saves the plan, commitments and seals
+    audit.py check LOTTERY_URL [record.json]     after closing, does the whole draw again
+
+It shares no code with the service, and is written to be read and not to be fast.
+"""
+import itertools
+import json
+import sys
+from fractions import Fraction
+from hashlib import sha256
+from urllib.parse import quote
+from urllib.request import urlopen
+
+COUNTS = ["households", "poor_households", "phone_households"]
+
+
+class Mismatch(Exception):
+    pass
+
+
+def require(holds, complaint):
+    if not holds:
+        raise Mismatch(complaint)
+
+
+def exact(number):
+    # The service's decimals have at most eight digits, so a float prints as what was sent.
+    return Fraction(str(number))
+
+
+def hash_of(text):
+    return sha256(text.encode()).hexdigest()
+
+
+def position(profile):
+    return [int(exact(profile[axis]) * 10**6) for axis in ("latitude", "longitude")]
+
+
+def seal_of(lottery_id, county, village):
+    profile = village["profile"]
+    parts = [village["salt"], lottery_id, county, village["code"], *position(profile)]
+    return hash_of("/".join(map(str, parts + [profile[key] for key in COUNTS + ["name"]])))
+
+
+def dice(label):
+    key = sha256(label.encode()).digest()
+    for counter in itertools.count():
+        block = sha256(key + counter.to_bytes(8, "big")).digest()
+        for at in range(0, 32, 8):
+            yield int.from_bytes(block[at:at + 8], "big")
+
+
+def shuffled(items, rolls):
+    items = list(items)
+    for i in range(len(items) - 1, 0, -1):
+        j = next(rolls) % (i + 1)
+        items[i], items[j] = items[j], items[i]
+    return items
+
+
+def find_groups(profiles, meters):
+    places = {code: position(profile) for code, profile in profiles.items()}
+
+    def are_nearby(a, b):
+        return sum((111 * (p - q)) ** 2 for p, q in zip(places[a], places[b])) <= (meters * 1000) ** 2
+
+    groups, left = [], set(profiles)
+    while left:
+        group = [min(left)]
+        left.remove(group[0])
+        for member in group:  # The loop also visits those that it adds.
+            neighbors = {code for code in left if are_nearby(member, code)}
+            left -= neighbors
+            group.extend(neighbors)
+        groups.append(group)
+    return groups
+
+
+def deal(groups, profiles, capacities, rolls):
+    """Returns each village's wave and each wave's totals, or None if a group has no room."""
+    waves = [dict.fromkeys(["villages"] + COUNTS, 0) for _ in capacities]
+    group_order = shuffled(groups, rolls)
+    wave_order = shuffled(range(len(capacities)), rolls)
+    wave_of = {}
+    for group in group_order:
+        with_room = [w for w in wave_order if waves[w]["villages"] + len(group) <= capacities[w]]
+        if not with_room:
+            return None
+        wave = min(with_room, key=lambda w: waves[w]["households"])
+        for code in group:
+            wave_of[code] = wave + 1
+            waves[wave]["villages"] += 1
+            for key in COUNTS:
+                waves[wave][key] += profiles[code][key]
+    return wave_of, waves
+
+
+def is_balanced(waves, limits):
+    sizes = [wave["households"] for wave in waves]
+    if min(sizes) == 0:
+        return False
+    shares = {
+        "size_gap": [Fraction(size, max(sizes)) for size in sizes],
+        "poverty_gap": [Fraction(wave["poor_households"], wave["households"]) for wave in waves],
+        "phone_gap": [Fraction(wave["phone_households"], wave["households"]) for wave in waves],
+    }
+    return all(100 * (max(shares[gap]) - min(shares[gap])) <= exact(limits[gap]) for gap in shares)
+
+
+def redo_draw(plan, county, profiles, seed):
+    """Returns what the county's /draw has to say."""
+    capacities = county["capacities"]
+    if len(profiles) < len(capacities):
+        return {"status": "no_draw", "reason": "too_few_villages"}
+    if len(profiles) > sum(capacities):
+        return {"status": "no_draw", "reason": "too_many_villages"}
+
+    groups = find_groups(profiles, plan["nearby_meters"])
+
+    def generate(number):
+        return deal(groups, profiles, capacities, dice(f"{seed}/{county['code']}/{number}"))
+
+    kept, times_first = [], dict.fromkeys(profiles, 0)
+    for number in range(plan["schedules"]):
+        dealt = generate(number)
+        if dealt and is_balanced(dealt[1], plan["limits"]):
+            kept.append(number)
+            for code, wave in dealt[0].items():
+                times_first[code] += wave == 1
+    if not kept:
+        return {"status": "no_draw", "reason": "no_schedule_kept"}
+
+    chosen = kept[next(dice(f"{seed}/{county['code']}/choice")) % len(kept)]
+    wave_of, waves = generate(chosen)
+    group_of = {code: group[0] for group in groups for code in group}
+    return {
+        "status": "drawn",
+        "schedules_kept": len(kept),
+        "chosen_schedule": chosen,
+        "waves": [{"wave": number, **wave} for number, wave in enumerate(waves, 1)],
+        "villages": [{
+            "code": code,
+            "group": group_of[code],
+            "wave": wave_of[code],
+            "times_first": times,
+            "chance_first": int(Fraction(times * 10**6, len(kept)) + Fraction(1, 2)) / 10**6,
+        } for code, times in sorted(times_first.items())],
+    }
+
+
+def get(url):
+    with urlopen(url, timeout=60) as reply:
+        return json.load(reply)
+
+
+def fetch(url):
+    """Returns all that's public about a lottery."""
+    published = {**get(url), "villages": {}, "draws": {}}
+    for county in published["plan"]["counties"]:
+        code, villages, cursor = county["code"], [], ""
+        while cursor is not None:
+            page = get(f"{url}/counties/{code}/villages?limit=1000&from={quote(cursor)}")
+            villages += page["items"]
+            cursor = page.get("next")
+        published["villages"][code] = villages
+        published["draws"][code] = get(f"{url}/counties/{code}/draw")
+    return published
+
+
+def compare_with_record(published, record):
+    for key in ["id", "plan", "coordinator_commitment", "service_commitment"]:
+        require(published[key] == record[key], f"the {key} isn't the recorded one")
+
+    def seals(lottery):
+        return {(county, village["code"], village["seal"])
+                for county, villages in lottery["villages"].items() for village in villages}
+
+    if record["stage"] == "open":
+        print("The record is from before the deadline, so its seals weren't compared.")
+    else:
+        require(seals(published) == seals(record), "the seals aren't the recorded ones")
+
+
+def check(published):
+    require("revealed" in published, "the lottery hasn't closed yet")
+    revealed, plan = published["revealed"], published["plan"]
+    for party in ["service", "coordinator"]:
+        require(hash_of(revealed[f"{party}_secret"]) == published[f"{party}_commitment"],
+                f"the {party}'s secret doesn't match its commitment")
+    seed = hash_of(revealed["service_secret"] + revealed["coordinator_secret"])
+    require(seed == revealed["seed"], "the seed doesn't come from the secrets")
+
+    for county in plan["counties"]:
+        code = county["code"]
+        villages, draw = published["villages"][code], published["draws"][code]
+        for village in villages:
+            require(seal_of(published["id"], code, village) == village["seal"],
+                    f"{code}: the profile of {village['code']} doesn't match its seal")
+        require(draw["status"] != "pending", f"{code}: the draw isn't published yet")
+        profiles = {village["code"]: village["profile"] for village in villages}
+        require(draw == redo_draw(plan, county, profiles, seed),
+                f"{code}: the draw isn't the one that the seed gives")
+
+
+def main(arguments):
+    match arguments:
+        case ["record", url]:
+            print(json.dumps(fetch(url), indent=1))
+        case ["check", url, *records]:
+            published = fetch(url)
+            for path in records:
+                with open(path) as record:
+                    compare_with_record(published, json.load(record))
+            check(published)
+            for county, draw in published["draws"].items():
+                print(f"{county}: {draw['status']}, as published")
+        case _:
+            sys.exit(__doc__)
+
+
+if __name__ == "__main__":
+    try:
+        main(sys.argv[1:])
+    except (Mismatch, OSError) as problem:
+        sys.exit(f"Not confirmed: {problem}")

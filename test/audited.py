@@ -1,0 +1,77 @@
+#!/usr/bin/env python3
+"""The built service and the audit agree on varied lotteries, and the audit notices tampering."""
+import copy
+import os
+import random
+import subprocess
+import sys
+from pathlib import Path
+
+from support.service import Service, random_profile
+
+sys.path.insert(0, str(Path(__file__).resolve().parents[1] / "audit"))
+import audit
+
+rng = random.Random(1)
+
+
+def random_lottery(title, nearby_meters, limits):
+    counties, profiles = [], {}
+    shapes = [(40, [12] * 4), (30, [10] * 3), (25, [6, 9, 12]), (9, [50] * 2), (4, [4]), (1, [1] * 2), (5, [2] * 2)]
+    for number, (villages, capacities) in enumerate(shapes):
+        counties.append({"code": f"c{number}", "capacities": capacities})
+        profiles[f"c{number}"] = [random_profile(rng, 0.2) for _ in range(villages)]
+    limits = dict(zip(["size_gap", "poverty_gap", "phone_gap"], limits))
+    plan = {"title": title, "nearby_meters": nearby_meters, "schedules": 300, "limits": limits, "counties": counties}
+    return plan, profiles
+
+
+def run_audit(*arguments):
+    return subprocess.run([sys.executable, audit.__file__, *arguments], check=True, stdout=subprocess.PIPE).stdout
+
+
+def expect_noticed(published, path, change):
+    forged = holder = copy.deepcopy(published)
+    for key in path[:-1]:
+        holder = holder[key]
+    holder[path[-1]] = change(holder[path[-1]])
+    try:
+        audit.compare_with_record(forged, published)
+        audit.check(forged)
+    except audit.Mismatch:
+        return
+    sys.exit(f"the audit missed a change to {path}")
+
+
+with Service() as service:
+    lotteries = [
+        random_lottery("loose", 1000, [100, 100, 100]),
+        random_lottery("usual", 1500, [20, 7.5, 9.25]),
+        random_lottery("clumped", 2500, [45, 12, 8]),
+        random_lottery("strict", 0, [0, 0, 0]),
+    ]
+    paths = [service.fill_lottery(plan, profiles, seconds_open=12) for plan, profiles in lotteries]
+    outcomes = set()
+    for path, (plan, profiles) in zip(paths, lotteries):
+        service.await_change(path, "stage", "open")
+        Path("record.json").write_bytes(run_audit("record", os.environ["URL"] + path))
+        service.close_lottery(path, plan)
+        service.kill()
+        service.start()
+        outcomes |= {service.await_draw(path, county).get("reason", "drawn") for county in profiles}
+        run_audit("check", os.environ["URL"] + path, "record.json")
+
+    assert outcomes == {"drawn", "too_few_villages", "too_many_villages", "no_schedule_kept"}, outcomes
+
+    honest = audit.fetch(os.environ["URL"] + paths[0])
+    for place, change in [
+        (["plan", "limits", "size_gap"], lambda gap: gap - 1),
+        (["revealed", "service_secret"], str.upper),
+        (["revealed", "coordinator_secret"], str.upper),
+        (["villages", "c5"], lambda villages: []),
+        (["villages", "c0", 0, "profile", "name"], str.upper),
+        (["draws", "c0"], lambda _: {"status": "no_draw", "reason": "no_schedule_kept"}),
+        (["draws", "c0", "villages", 0, "wave"], lambda wave: wave % 4 + 1),
+        (["draws", "c0", "villages", 0, "chance_first"], lambda chance: chance + 0.000001),
+    ]:
+        expect_noticed(honest, place, change)
