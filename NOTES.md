@@ -15,3 +15,14 @@
 5. Until closing, nobody is shown the seed, and only its own officer is shown a profile.
 6. Once the seed is revealed, no profile changes and no draw is repeated.
 7. Anyone can redo the draw from what is published, and gets the same waves and chances.
+
+## Other rules
+- A plan can't be amended or canceled, and a coordinator's secret can't be used for two lotteries. A lottery whose secret is lost stays sealed.
+- Any coordinator may manage any lottery, but closing needs its secret.
+- Anyone can make an account, which has no rights until it's appointed. Accounts aren't deleted, and an officer who loses a password makes a new one.
+- A dismissed officer's profiles stay in the lottery. The county's other officers may then replace or withdraw them, but not read them.
+- A village is accepted even if the county's capacities are used up, so that early submission gives no advantage. If there are still too many at closing, the county has no draw.
+- A code is 1 to 64 lower-case letters, digits or hyphens.
+- Coordinates have at most six decimal places, and lie in a box around Kenya: 5°S to 5.5°N, and 33.5°E to 42°E. A village has 1 to 100,000 households.
+- A chance of going first is among the kept schedules. It can be 0 or 1, as when a group is too large for the first wave, and the draw is still issued.
+- The size limit applies even if the capacities differ, so a plan with a small first wave needs a wide `size_gap`.
