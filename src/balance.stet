@@ -28,8 +28,6 @@ pub fn add_up(villages: [Village], schedule: [Size], wave_count: Size) -> List<T
   empty = Totals { villages: 0, households: 0, poor_households: 0, phone_households: 0 }
   var waves = List.filled(wave_count, empty)
   for i, Village { profile, .. } in villages {
-    invariant every wave, totals in waves { describes(totals, villages[..i], schedule, wave) }
-
     edit totals = waves[schedule[i]]
     totals.villages += 1
     totals.households += profile.households

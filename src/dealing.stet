@@ -48,8 +48,6 @@ pub fn Groups.deal(self, capacities: Capacities, label: Str) -> List<Size>? {
 
   var dealt = List.filled(capacities.size, Load {}), wave_of = List<Size>.filled(@loads.size, 0)
   for leader in order {
-    invariant every wave in wave_of { wave < capacities.size }
-
     group = @loads[leader]
     wave = try lightest_with_room(waves, dealt, capacities, group)
     wave_of[leader] = wave

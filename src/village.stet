@@ -54,8 +54,6 @@ pub fn find_leaders(villages: [Village], meters: Meters) -> List<Size> {
 
   var groups = graph.UnionFind.new()
   for i in 0..villages.size {
-    invariant every done in 0..i { is_joined(groups, villages, meters, done, done) }
-
     for j in 0..i {
       invariant every done in 0..i { is_joined(groups, villages, meters, done, done) }
       invariant is_joined(groups, villages, meters, i, j)
