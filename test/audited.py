@@ -50,7 +50,7 @@ with Service() as service:
         random_lottery("clumped", 2500, [45, 12, 8]),
         random_lottery("strict", 0, [0, 0, 0]),
     ]
-    paths = [service.fill_lottery(plan, profiles, seconds_open=12) for plan, profiles in lotteries]
+    paths = [service.fill_lottery(plan, profiles, seconds_open=25) for plan, profiles in lotteries]
     outcomes = set()
     for path, (plan, profiles) in zip(paths, lotteries):
         service.await_change(path, "stage", "open")
