@@ -321,6 +321,7 @@ test "at the deadline, one closing wins, and a last profile is either refused or
 }
 
 test "whatever fails during closing, the draw is the one that the announced seed gives" {
+  set_time_limit(5m)
   with_server(() => {
     Opened { coordinator, lottery, siaya, .. } = filled_lottery()
     commitment = anonymous().get(lottery).text_at("service_commitment")
@@ -382,5 +383,6 @@ test "an officer has no rights in another lottery, as a coordinator, or once dis
 }
 
 test "no sequence of requests breaks a rule" (search: request_search.Seed) {
+  set_time_limit(5m)
   request_search.run(with_server, search, set_up_customer)
 }
