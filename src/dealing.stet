@@ -1,7 +1,7 @@
 // Generates a county's schedules, which the draw then keeps or discards.
 import ./dice { Dice }
 import ./plan { Capacities, Meters }
-import ./village { Village, find_leaders, keeps_neighbors_together }
+import ./village { Village, are_leaders, find_leaders }
 
 data Load { villages: Size = 0, households: Size = 0 }
 
@@ -9,7 +9,7 @@ data Load { villages: Size = 0, households: Size = 0 }
 pub type Groups { pub readonly leader_of: List<Size>, leaders: List<Size>, loads: List<Load> }
 
 pub fn Groups.new(villages: [Village], meters: Meters) -> Groups {
-  claim keeps_neighbors_together(villages, meters, result.leader_of)
+  claim are_leaders(villages, meters, result.leader_of)
 
   leader_of = find_leaders(villages, meters)
   var leaders = List<Size>(), loads = List.filled(villages.size, Load {})

@@ -1,4 +1,6 @@
 // A village's profile, and the groups of nearby villages that start together.
+part proofs/village
+
 import graph
 import json { Json }
 import ./plan { Code, Meters, Name, max_villages_per_county }
@@ -46,36 +48,61 @@ pub spec fn keeps_neighbors_together(villages: [Village], meters: Meters, labels
   }
 }
 
+// Villages, by their positions.
+spec data Chain { stops: List<Int> }
+
+// It leads from the village at `a` to the one at `b`, and each stop is near the one before it.
+spec fn Chain.joins(self, villages: [Village], meters: Meters, a: Int, b: Int) -> Bool {
+  @stops.first() == a
+    and @stops.last() == b
+    and every stop in @stops { 0 <= stop < villages.size }
+    and every i in 1..@stops.size {
+      are_nearby(villages[@stops[i - 1]].profile, villages[@stops[i]].profile, meters)
+    }
+}
+
+pub spec fn are_chained(villages: [Village], meters: Meters, a: Int, b: Int) -> Bool {
+  opaque
+  any chain: Chain { chain.joins(villages, meters, a, b) }
+}
+
+// Nearby villages have the same leader. It's the first in its group, and a chain of nearby pairs
+// joins it to each of the others. Only one list can meet all that.
+pub spec fn are_leaders(villages: [Village], meters: Meters, leader_of: [Size]) -> Bool {
+  keeps_neighbors_together(villages, meters, leader_of) and every i, leader in leader_of {
+    leader <= i and leader_of[leader] == leader and are_chained(villages, meters, i, leader)
+  }
+}
+
 // Returns each village's leader, which is the position of the first village in its group. Groups
 // chain: a neighbor's neighbor has to start at the same time too.
 pub fn find_leaders(villages: [Village], meters: Meters) -> List<Size> {
   require villages.size <= max_villages_per_county
-  claim keeps_neighbors_together(villages, meters, result)
+  claim are_leaders(villages, meters, result)
 
   var groups = graph.UnionFind.new()
+  proof each_is_chained_to_itself(villages, meters)
   for i in 0..villages.size {
+    invariant has_only_chains(groups, villages, meters)
+
     for j in 0..i {
       invariant every done in 0..i { is_joined(groups, villages, meters, done, done) }
       invariant is_joined(groups, villages, meters, i, j)
+      invariant has_only_chains(groups, villages, meters)
 
-      if are_nearby(villages[i].profile, villages[j].profile, meters) { _ = groups.union(i, j) }
+      if are_nearby(villages[i].profile, villages[j].profile, meters) {
+        proof neighbors_link(
+          villages,
+          meters,
+          i,
+          j,
+          groups.smallest_in_set(i),
+          groups.smallest_in_set(j),
+        )
+        _ = groups.union(i, j)
+      }
     }
   }
 
   groups.labels(villages.size)
-}
-
-// The village at `i` shares a group with each of its neighbors among the first `count`.
-spec fn is_joined(
-  groups: graph.UnionFind,
-  villages: [Village],
-  meters: Meters,
-  i: Int,
-  count: Int,
-) -> Bool {
-  0 <= count <= i < villages.size and every j in 0..count {
-    if are_nearby(villages[i].profile, villages[j].profile, meters) {
-      groups.smallest_in_set(i) == groups.smallest_in_set(j)
-    }
-  }
 }
