@@ -3,7 +3,7 @@ import ./balance { Totals, describes, meets_plan }
 import ./dealing { Groups }
 import ./dice { Dice }
 import ./plan { Code, County, Plan }
-import ./village { Village, keeps_neighbors_together }
+import ./village { Village, are_leaders, keeps_neighbors_together }
 
 pub data Placement {
   code: Code,
@@ -42,6 +42,22 @@ pub fn draw_county(plan: Plan, county: County, villages: [Village], seed: Str) -
   claim if result is :drawn(draw) {
     meets_plan(draw.waves, county.capacities, plan.limits)
       and every wave, totals in draw.waves { describes(totals, villages, draw.schedule(), wave) }
+  }
+
+  // A village's group is named for the first village that a chain of nearby pairs joins it to.
+  claim if result is :drawn(draw) {
+    leader_of = Groups(villages, plan.nearby_meters).leader_of
+    are_leaders(villages, plan.nearby_meters, leader_of)
+      and every i, leader in leader_of { draw.placements[i].group == villages[leader].code }
+  }
+
+  // Villages that are shown in the same group share a wave.
+  claim if result is :drawn(draw) and villages.all_distinct(village => village.code) {
+    every a in draw.placements {
+      every b in draw.placements {
+        if a.group == b.group { a.wave == b.wave }
+      }
+    }
   }
 
   if villages.size < county.capacities.size { return :no_draw(:too_few_villages) }
