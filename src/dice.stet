@@ -27,3 +27,11 @@ pub fn Dice.shuffle(edit self, edit items: [Size]) {
 
   for i in reverse 1..items.size { items.swap(i, @below(i + 1)) }
 }
+
+pub fn first_roll(label: Str, count: Size) -> Size {
+  require count >= 1
+  claim result < count
+
+  var dice = Dice(label)
+  dice.below(count)
+}

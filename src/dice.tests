@@ -2,6 +2,7 @@
 test "a label always gives the same numbers" {
   var dice = Dice("example")
   for expected in [207, 665, 83, 392, 261, 97] { expect dice.below(1_000) == expected }
+  expect first_roll("example", 1_000) == 207
 }
 
 test "every order is about equally likely" {

@@ -7,12 +7,8 @@ fn outcome_of(
   limits: Limits,
   seed: Str = "seed",
 ) -> Outcome {
-  draw_county(
-    Plan { ..sample_plan(), limits },
-    County { code: "siaya", capacities },
-    villages,
-    seed,
-  )
+  (plan, county) = (Plan { ..sample_plan(), limits }, County { code: "siaya", capacities })
+  Inputs { plan, county, villages, seed }.draw_county()
 }
 
 fn Outcome.issued(self) -> Draw {

@@ -7,7 +7,7 @@ import server/scenarios {
   Reply, TestClient, anonymous, as_user, becomes_true, day, kill, move_clock, power_loss, start,
   wait,
 }
-import ./draw { draw_county }
+import ./draw { Inputs }
 import ./plan { Plan }
 import ./samples { sample_plan, village_at }
 import ./village { Village }
@@ -342,7 +342,8 @@ test "whatever fails during closing, the draw is the one that the announced seed
     closed = anonymous().get(lottery)
     expect hash_of(closed.text_at("revealed.service_secret")) == commitment
     (plan, seed_text) = (sample_plan(), closed.text_at("revealed.seed"))
-    expect draw_county(plan, plan.counties[0], siaya_villages(), seed_text) is :drawn(expected)
+    inputs = Inputs { plan, county: plan.counties[0], villages: siaya_villages(), seed: seed_text }
+    expect inputs.draw_county() is :drawn(expected)
       and expected.chosen == drawn.int_at("chosen_schedule")
   })
 }

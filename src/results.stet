@@ -9,7 +9,7 @@ import server/saved_state { Tx }
 import server/verbs { Verbs }
 import ./access
 import ./balance { Totals }
-import ./draw { Draw, NoDraw, Outcome, draw_county }
+import ./draw { Draw, Inputs, NoDraw, Outcome }
 import ./plan { Plan }
 import ./state { State, database }
 import ./village { Village }
@@ -56,8 +56,8 @@ fn run_draw(job: jobs.Job<PendingDraw>) -> Outcome {
     Village { code: key.2, profile: contents.profile }
   })
 
-  cores.compute(() => draw_county(lottery.plan, county, villages, revealed.seed))
-    else fail error.unavailable("the draw was interrupted")
+  inputs = Inputs { plan: lottery.plan, county, villages, seed: revealed.seed }
+  cores.compute(() => inputs.draw_county()) else fail error.unavailable("the draw was interrupted")
 }
 
 fn save(edit state: State, edit _tx: Tx, pending: PendingDraw, outcome: Outcome) {
