@@ -1,12 +1,32 @@
 // Generates a county's schedules, which the draw then keeps or discards.
+part proofs/dealing
+
 import ./dice { Dice }
-import ./plan { Capacities, Meters }
+import ./plan { Capacities, Capacity, Meters }
 import ./village { Village, are_leaders, find_leaders }
 
 data Load { villages: Size = 0, households: Size = 0 }
 
 // A group goes by its leader's position. The other positions in `loads` are unused.
 pub type Groups { pub readonly leader_of: List<Size>, leaders: List<Size>, loads: List<Load> }
+  claim @loads.size == @leader_of.size
+  claim every leader in @leaders { @leader_of.get(leader) == leader }
+  claim every i, load in @loads { load.villages == @leader_of.count_of(i) }
+  claim members_of(@leaders, @leader_of) == @leader_of.size
+
+// How many villages the groups of these leaders have.
+spec fn members_of(leaders: [Size], leader_of: [Size]) -> Int {
+  leaders.sum(leader => leader_of.count_of(leader))
+}
+
+// There's so much spare capacity that a group fits somewhere, however the others have fallen. If
+// every village is alone, that takes none.
+pub spec fn has_spare_room(leader_of: [Size], capacities: Capacities) -> Bool {
+  spare = capacities.sum() - leader_of.size
+  every leader in leader_of {
+    (capacities.size - 1) * (leader_of.count_of(leader) - 1) <= spare
+  }
+}
 
 pub fn Groups.new(villages: [Village], meters: Meters) -> Groups {
   claim are_leaders(villages, meters, result.leader_of)
@@ -14,11 +34,19 @@ pub fn Groups.new(villages: [Village], meters: Meters) -> Groups {
   leader_of = find_leaders(villages, meters)
   var leaders = List<Size>(), loads = List.filled(villages.size, Load {})
   for i, leader in leader_of {
+    invariant every k in 0..loads.size {
+      leaders.count_of(k) == if k < i and leader_of[k] == k { 1 } else { 0 }
+    }
+
+    invariant every k in leaders { k < i and leader_of[k] == k }
+    invariant every k, load in loads { load.villages == leader_of[..i].count_of(k) }
+
     if leader == i { leaders.push(leader) }
     loads[leader].villages += 1
     loads[leader].households += villages[i].profile.households
   }
 
+  proof each_is_counted_once(leaders, leader_of)
   Groups { leader_of, leaders, loads }
 }
 
@@ -39,6 +67,8 @@ pub fn Groups.deal(self, capacities: Capacities, label: Str) -> List<Size>? {
       }
   }
 
+  claim if has_spare_room(@leader_of, capacities) { result is not none }
+
   var dice = Dice(label), order = copy @leaders
   dice.shuffle(edit order)
 
@@ -47,8 +77,14 @@ pub fn Groups.deal(self, capacities: Capacities, label: Str) -> List<Size>? {
   dice.shuffle(edit waves)
 
   var dealt = List.filled(capacities.size, Load {}), wave_of = List<Size>.filled(@loads.size, 0)
-  for leader in order {
+  prove every wave in 0..capacities.size { waves.has(wave) }
+  prove members_of(order, @leader_of) == @leader_of.size
+  for done, leader in order {
+    invariant dealt.sum(load => load.villages) + members_of(order[done..], @leader_of)
+      == @leader_of.size
+
     group = @loads[leader]
+    proof full_waves_spare_little(dealt, capacities, group.villages)
     wave = try lightest_with_room(waves, dealt, capacities, group)
     wave_of[leader] = wave
     dealt[wave].villages += group.villages
@@ -59,6 +95,14 @@ pub fn Groups.deal(self, capacities: Capacities, label: Str) -> List<Size>? {
 }
 
 fn lightest_with_room(waves: [Size], dealt: [Load], capacities: Capacities, group: Load) -> Size? {
+  claim if result is none {
+    every wave in waves {
+      wave < dealt.size
+        and wave < capacities.size
+        and dealt[wave].villages + group.villages > capacities[wave]
+    }
+  }
+
   var lightest: Size? = none, fewest = Int.max_value()
   for wave in waves {
     load = dealt[wave]

@@ -12,6 +12,13 @@ test "a group is never split to make it fit" {
   expect groups.deal([2, 2], "{each(0..10)}") is none
 }
 
+test "with two waves, a pair needs one spare place to be sure of room" {
+  groups = Groups([0, 1, 100, 200].map(step => village_at(step)), 1_000)
+  labels = List.filled_by(20, number => "{number}")
+  expect labels.any(label => groups.deal([2, 2], label) is none)
+  expect labels.all(label => groups.deal([2, 3], label) is not none)
+}
+
 test "spare capacity doesn't make the waves uneven" {
   groups = Groups(List.filled_by(12, i => village_at(i)), 0)
   schedule = groups.deal([100, 5, 50], "{each(0..10)}") else panic("there's room")
