@@ -16,6 +16,10 @@ pub fn open_in_public(state: State, key: VillageKey) -> Contents? {
     state.lotteries.row(key.0) is some(its_lottery) and its_lottery.seed.is_revealed()
   }
 
+  claim if result is not none {
+    state.envelopes.row(key) is some(stored) and result == stored.inside()
+  }
+
   if state.lotteries.read(key.0, lottery => lottery.seed.is_revealed()) != true { return none }
   envelope = try state.envelopes.get(key)
   envelope.contents.read(private_rows.read_as(envelope.contents.owner))

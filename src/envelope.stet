@@ -16,6 +16,11 @@ pub fn Envelope.new(key: VillageKey, officer_id: Str, contents: Contents) -> Env
   Envelope { seal: seal_of(key, contents), contents: Private(officer_id, contents) }
 }
 
+// Lets claims speak of what's inside. Code has to go through access.stet.
+pub spec fn Envelope.inside(self) -> Contents? {
+  @contents.read(private_rows.read_as(@contents.owner))
+}
+
 // The name comes last, since it's the only part that may have a slash.
 fn seal_of(key: VillageKey, contents: Contents) -> Hash {
   (id, county, code) = key

@@ -7,12 +7,11 @@ import server/http { Anyone, Request }
 import server/jobs
 import server/saved_state { Tx }
 import server/verbs { Verbs }
-import ./access
 import ./balance { Totals }
-import ./draw { Draw, Inputs, NoDraw, Outcome }
+import ./draw { Draw, NoDraw }
+import ./finished { Finished }
 import ./plan { Plan }
 import ./state { State, database }
-import ./village { Village }
 
 pub fn add_routes(edit router: http.Router<Text>) {
   router.read("GET /lotteries/:id/counties/:county/draw", show)
@@ -46,22 +45,15 @@ pub fn queue_draws(edit tx: Tx, id: Str, plan: Plan) {
   }
 }
 
-fn run_draw(job: jobs.Job<PendingDraw>) -> Outcome {
-  state = database.state()
-  lottery = state.lotteries.get(job.value.id) else panic("a lottery is never removed")
-  county = lottery.plan.county(job.value.county) else panic("a plan never changes")
-  revealed = lottery.seed.revealed() else panic("draws are queued at the reveal")
-  villages = state.envelopes.all().under((job.value.id, county.code)).keys().map(key => {
-    contents = access.open_in_public(state, key) else panic("the reveal opens every envelope")
-    Village { code: key.2, profile: contents.profile }
-  })
+fn run_draw(job: jobs.Job<PendingDraw>) -> Finished {
+  inputs = database.state().draw_inputs(job.value.id, job.value.county)
+    else panic("draws are queued at the reveal, for the plan's counties")
 
-  inputs = Inputs { plan: lottery.plan, county, villages, seed: revealed.seed }
-  cores.compute(() => inputs.draw_county()) else fail error.unavailable("the draw was interrupted")
+  cores.compute(() => Finished(inputs)) else fail error.unavailable("the draw was interrupted")
 }
 
-fn save(edit state: State, edit _tx: Tx, pending: PendingDraw, outcome: Outcome) {
-  state.outcomes.insert((pending.id, pending.county), outcome)
+fn save(edit state: State, edit _tx: Tx, pending: PendingDraw, finished: Finished) {
+  state.publish(pending.id, pending.county, finished)
 }
 
 type OutcomeView = pending | drawn(DrawView) | no_draw(NoDrawView)

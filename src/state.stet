@@ -1,10 +1,15 @@
 // The stored data, and the rules that every change to it has to follow.
+part publishing
+
 import server/saved_state { Tx }
 import server/store
-import ./draw { Outcome }
+import ./access
+import ./draw { Inputs, Outcome }
 import ./envelope { Envelope, VillageKey }
+import ./finished { Finished }
 import ./plan { Plan, max_villages_per_county }
 import ./seed { Seed }
+import ./village { Village }
 
 pub const coordinator_role = 1
 
@@ -48,8 +53,8 @@ pub type State {
 
   pub envelopes: store.Table<VillageKey, Envelope, store.InMemory, EnvelopeIndexes> = store.Table(),
 
-  // By lottery and county.
-  pub outcomes: store.Table<(Text, Text), Outcome> = store.Table(),
+  // By lottery and county. Only `publish` adds to it.
+  pub readonly outcomes: store.Table<(Text, Text), Outcome> = store.Table(),
 }
 
 pub State is store.Tables
@@ -136,16 +141,5 @@ pub State is saved_state.Stored {
     })
 
     tx.guard_rule("a draw follows the reveal, and has just its county's villages", outcomes_fit)
-  }
-}
-
-fn State.may_publish(self, id: Str, county: Str, outcome: Outcome) -> Bool {
-  lottery = @lottery_with_county(id, county) else return false
-  lottery.seed.is_revealed() and match outcome {
-    :no_draw(_) => true
-    :drawn(draw) => {
-      codes = @envelopes.all().under((id, county)).keys().map(key => key.2)
-      codes == draw.placements.map(placement => placement.code)
-    }
   }
 }

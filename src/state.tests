@@ -111,27 +111,27 @@ test "a county has at most 5,000 villages" {
   expect not is_allowed(submitted(), state => for i in 1..5_001 { state.submit("v{i}") })
 }
 
-fn State.publish(edit self, codes: [Str], wave: Size = 0) {
+fn State.put_draw(edit self, codes: [Str], wave: Size = 0) {
   placements = codes.map(code => Placement { code, group: code, wave, times_first: 1 })
   @outcomes.put(("lake", "siaya"), :drawn(Draw { kept: 1, chosen: 0, waves: [], placements }))
 }
 
 test "a draw follows the reveal, and has each of its county's villages once" {
   ready = closed(submitted())
-  expect is_allowed(ready, state => state.publish(["v0"]))
-  expect not is_allowed(submitted(), state => state.publish(["v0"]))
-  expect not is_allowed(ready, state => state.publish([]))
-  expect not is_allowed(ready, state => state.publish(["v1"]))
-  expect not is_allowed(ready, state => state.publish(["v0", "v0"]))
+  expect is_allowed(ready, state => state.put_draw(["v0"]))
+  expect not is_allowed(submitted(), state => state.put_draw(["v0"]))
+  expect not is_allowed(ready, state => state.put_draw([]))
+  expect not is_allowed(ready, state => state.put_draw(["v1"]))
+  expect not is_allowed(ready, state => state.put_draw(["v0", "v0"]))
 }
 
 test "an outcome is final, even if it's that there's no draw" {
   var done = closed(submitted())
-  done.publish(["v0"])
+  done.put_draw(["v0"])
   if each(true, false) {
     done.outcomes.put(("lake", "siaya"), :no_draw(:no_schedule_kept))
   }
 
-  expect not is_allowed(done, state => state.publish(["v0"], wave: 1))
+  expect not is_allowed(done, state => state.put_draw(["v0"], wave: 1))
   expect not is_allowed(done, state => state.outcomes.remove(("lake", "siaya")))
 }
