@@ -3,7 +3,7 @@ import ./balance { Totals, describes, meets_plan }
 import ./dealing { Groups }
 import ./dice { first_roll }
 import ./plan { Code, County, Plan }
-import ./village { Village, are_leaders, keeps_neighbors_together }
+import ./village { Village, are_leaders, keeps_neighbors_together, splits_neighbors }
 
 // `villages` is in the order of their codes.
 pub data Inputs { plan: Plan, county: County, villages: List<Village>, seed: Text }
@@ -111,6 +111,9 @@ pub fn Inputs.draw_county(self) -> Outcome {
     }
   }
 
+  // So the check at saving never leaves a county waiting for good.
+  claim @allow(result)
+
   if @villages.size < @county.capacities.size { return :no_draw(:too_few_villages) }
   if @villages.size > @county.capacities.sum() { return :no_draw(:too_many_villages) }
 
@@ -180,4 +183,23 @@ fn Inputs.try_schedule(self, groups: Groups, number: Size) -> Candidate? {
   waves = balance.add_up(@villages, schedule, @county.capacities.size)
   if not balance.is_acceptable(waves, @county.capacities, @plan.limits) { return none }
   Candidate { schedule, waves }
+}
+
+// Checks all that can be checked of an outcome without the seed. That leaves out the groups' names,
+// the choice, the counts, and whether any schedule should have been kept.
+pub fn Inputs.allow(self, outcome: Outcome) -> Bool {
+  (wave_count, room) = (@county.capacities.size, @county.capacities.sum())
+  match outcome {
+    :no_draw(:too_few_villages) => @villages.size < wave_count
+    :no_draw(:too_many_villages) => @villages.size > room
+    :no_draw(:no_schedule_kept) => wave_count <= @villages.size <= room
+    :drawn(draw) => {
+      schedule = draw.placements.map(placement => placement.wave)
+      draw.placements.map(placement => placement.code) == @villages.map(village => village.code)
+        and schedule.all(wave => wave < wave_count)
+        and draw.waves == balance.add_up(@villages, schedule, wave_count)
+        and balance.is_acceptable(draw.waves, @county.capacities, @plan.limits)
+        and not splits_neighbors(@villages, @plan.nearby_meters, schedule)
+    }
+  }
 }

@@ -53,13 +53,7 @@ pub fn State.publish(edit self, id: Str, county: Str, finished: Finished) {
   @outcomes.insert((id, county), finished.outcome)
 }
 
+// An outcome can't be taken back, so it's also checked as it's saved, whatever made it.
 fn State.may_publish(self, id: Str, county: Str, outcome: Outcome) -> Bool {
-  lottery = @lottery_with_county(id, county) else return false
-  lottery.seed.is_revealed() and match outcome {
-    :no_draw(_) => true
-    :drawn(draw) => {
-      codes = @envelopes.all().under((id, county)).keys().map(key => key.2)
-      codes == draw.placements.map(placement => placement.code)
-    }
-  }
+  @draw_inputs(id, county) is some(inputs) and inputs.allow(outcome)
 }

@@ -140,6 +140,9 @@ pub State is saved_state.Stored {
       after.may_publish(id, county, outcome)
     })
 
-    tx.guard_rule("a draw follows the reveal, and has just its county's villages", outcomes_fit)
+    tx.guard_rule(
+      "an outcome follows the reveal, and fits the stored plan and profiles",
+      outcomes_fit,
+    )
   }
 }

@@ -1,8 +1,10 @@
 // These tests break each rule in `State.rules` on purpose. The routes never do, so nothing else
 // would notice if a rule were weakened or removed.
 import ./samples { sample_plan, village_at }
-import ./draw { Draw, Placement }
+import ./balance
+import ./draw { Draw, NoDraw, Placement }
 import ./envelope { Contents }
+import ./village { Profile }
 
 fn is_allowed(
   before: State,
@@ -66,9 +68,15 @@ test "only a coordinator announces, appoints and closes" {
   expect not is_allowed(announced(), state => state.close(), at: sample_plan().deadline, role: 0)
 }
 
-fn State.submit(edit self, code: Str, author: Str = "ann", salt: Str = "") {
+fn State.submit(
+  edit self,
+  code: Str,
+  author: Str = "ann",
+  salt: Str = "",
+  profile: Profile = village_at(0).profile,
+) {
   key: VillageKey = ("lake", "siaya", code)
-  @envelopes.put(key, Envelope(key, author, Contents { profile: village_at(0).profile, salt }))
+  @envelopes.put(key, Envelope(key, author, Contents { profile, salt }))
 }
 
 fn State.withdraw(edit self, code: Str) { @envelopes.remove(("lake", "siaya", code)) }
@@ -111,27 +119,81 @@ test "a county has at most 5,000 villages" {
   expect not is_allowed(submitted(), state => for i in 1..5_001 { state.submit("v{i}") })
 }
 
-fn State.put_draw(edit self, codes: [Str], wave: Size = 0) {
-  placements = codes.map(code => Placement { code, group: code, wave, times_first: 1 })
-  @outcomes.put(("lake", "siaya"), :drawn(Draw { kept: 1, chosen: 0, waves: [], placements }))
+fn with_villages(villages: [Village]) -> State {
+  var state = announced()
+  for village in villages { state.submit(village.code, profile: village.profile) }
+  state
+}
+
+// A draw with these waves, and their true totals.
+fn draw_of(villages: [Village], schedule: [Size]) -> Draw {
+  placements = List.filled_by(villages.size, i => {
+    Placement { code: villages[i].code, group: villages[i].code, wave: schedule[i], times_first: 1 }
+  })
+
+  Draw { kept: 1, chosen: 0, waves: balance.add_up(villages, schedule, 2), placements }
+}
+
+fn may_save(before: State, outcome: Outcome, county: Str = "siaya") -> Bool {
+  is_allowed(before, state => state.outcomes.put(("lake", county), outcome))
+}
+
+fn may_issue(villages: [Village], schedule: [Size]) -> Bool {
+  may_save(closed(with_villages(villages)), :drawn(draw_of(villages, schedule)))
 }
 
 test "a draw follows the reveal, and has each of its county's villages once" {
-  ready = closed(submitted())
-  expect is_allowed(ready, state => state.put_draw(["v0"]))
-  expect not is_allowed(submitted(), state => state.put_draw(["v0"]))
-  expect not is_allowed(ready, state => state.put_draw([]))
-  expect not is_allowed(ready, state => state.put_draw(["v1"]))
-  expect not is_allowed(ready, state => state.put_draw(["v0", "v0"]))
+  (a, b, stranger) = (village_at(0), village_at(50), village_at(70))
+  (ready, draw) = (closed(with_villages([a, b])), draw_of([a, b], [0, 1]))
+  expect may_save(ready, :drawn(draw))
+  expect not may_save(with_villages([a, b]), :drawn(draw))
+  expect not may_save(ready, :drawn(draw), each("busia", "kitui"))
+  expect not may_save(ready, :drawn(draw_of([], [])))
+  expect not may_save(ready, :drawn(draw_of([a, stranger], [0, 1])))
+  expect not may_save(ready, :drawn(draw_of([a, a], [0, 1])))
+  expect not may_save(ready, :drawn(draw_of([a, a, b, b], [0, 0, 1, 1])))
+}
+
+test "a saved draw keeps to the capacities and the limits, and keeps neighbors together" {
+  expect may_issue([village_at(0, 200), village_at(20), village_at(40)], [0, 1, 1])
+  expect not may_issue(
+    [village_at(0, 300), village_at(20), village_at(40), village_at(60)],
+    [0, 1, 1, 1],
+  )
+
+  expect may_issue([village_at(0), village_at(10, 80, poor: 8, phones: 8)], [0, 1])
+  unfit =
+    each(village_at(10, 79), village_at(10, poor: 11), village_at(10, phones: 11), village_at(9))
+  expect not may_issue([village_at(0), unfit], [0, 1])
+}
+
+test "a saved draw has true totals, and only the plan's waves" {
+  pair = [village_at(0), village_at(50)]
+  var draw = draw_of(pair, [0, 1])
+  if each(true, false) { draw.waves[0].poor_households = 1 } else { draw.placements[1].wave = 2 }
+  expect not may_save(closed(with_villages(pair)), :drawn(draw))
+}
+
+test "a saved reason for no draw fits the number of villages, and follows the reveal" {
+  (count, fitting) = each(
+    (1, NoDraw.too_few_villages),
+    (2, NoDraw.no_schedule_kept),
+    (4, NoDraw.no_schedule_kept),
+    (5, NoDraw.too_many_villages),
+  )
+  state = with_villages(List.filled_by(count, step => village_at(step)))
+  expect NoDraw.all.filter(reason => may_save(closed(copy state), :no_draw(reason))) == [fitting]
+  expect not may_save(state, :no_draw(fitting))
 }
 
 test "an outcome is final, even if it's that there's no draw" {
-  var done = closed(submitted())
-  done.put_draw(["v0"])
-  if each(true, false) {
-    done.outcomes.put(("lake", "siaya"), :no_draw(:no_schedule_kept))
-  }
+  pair = [village_at(0), village_at(50)]
+  var done = closed(with_villages(pair))
+  second = Outcome.drawn(draw_of(pair, [1, 0]))
+  expect may_save(done, second)
 
-  expect not is_allowed(done, state => state.put_draw(["v0"], wave: 1))
+  first = each(Outcome.drawn(draw_of(pair, [0, 1])), Outcome.no_draw(:no_schedule_kept))
+  done.outcomes.put(("lake", "siaya"), first)
+  expect not may_save(done, second)
   expect not is_allowed(done, state => state.outcomes.remove(("lake", "siaya")))
 }

@@ -48,6 +48,21 @@ pub spec fn keeps_neighbors_together(villages: [Village], meters: Meters, labels
   }
 }
 
+pub fn splits_neighbors(villages: [Village], meters: Meters, labels: [Size]) -> Bool {
+  require labels.size == villages.size
+  claim result == not keeps_neighbors_together(villages, meters, labels)
+
+  for i in 0..villages.size {
+    for j in 0..i {
+      if are_nearby(villages[i].profile, villages[j].profile, meters) and labels[i] != labels[j] {
+        return true
+      }
+    }
+  }
+
+  false
+}
+
 // Villages, by their positions.
 spec data Chain { stops: List<Int> }
 
