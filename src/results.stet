@@ -80,21 +80,54 @@ type Chance = Decimal(6)
 data PlacementView { code: Text, group: Text, wave: Int, times_first: Int, chance_first: Chance }
 
 fn show(_: Anyone, request: Request, id: Str, county: Str) -> OutcomeView {
-  database.read(request, state => {
-    _ = error.found(state.lottery_with_county(id, county))
-    match state.outcomes.get((id, county)) {
-      none => OutcomeView.pending
-      some(:no_draw(reason)) => :no_draw(NoDrawView { reason })
-      some(:drawn(draw)) => :drawn(view_of(draw))
+  database.read(request, state => outcome_in(state, id, county))
+}
+
+fn outcome_in(state: State, id: Str, county: Str) -> OutcomeView {
+  claim succeeds
+    == (state.lotteries.row(id) is some(lottery)
+      and lottery.plan.counties.any(it => it.code == county))
+  claim if succeeds {
+    match state.outcomes.row((id, county)) {
+      none => result is :pending
+      some(:no_draw(reason)) => result is :no_draw(shown) and shown.reason == reason
+      some(:drawn(draw)) => result is :drawn(shown) and shown == view_of(draw)
     }
-  })
+  }
+
+  _ = error.found(state.lottery_with_county(id, county))
+  match state.outcomes.get((id, county)) {
+    none => :pending
+    some(:no_draw(reason)) => :no_draw(NoDrawView { reason })
+    some(:drawn(draw)) => :drawn(view_of(draw))
+  }
+}
+
+// It's `times / kept` to the nearest millionth, and a tie is rounded up.
+spec fn is_chance_of(chance: Chance, times: Int, kept: Int) -> Bool {
+  -kept < 2 * (chance.units * kept - times * 1_000_000) <= kept
 }
 
 // The public counts waves from 1.
 fn view_of(draw: Draw) -> DrawView {
+  claim result.schedules_kept == draw.kept and result.chosen_schedule == draw.chosen
+  claim result.waves.size == draw.waves.size and every i, shown in result.waves {
+    stored = draw.waves[i]
+    shown.wave == i + 1
+      and shown.villages == stored.villages
+      and shown.households == stored.households
+      and shown.poor_households == stored.poor_households
+      and shown.phone_households == stored.phone_households
+  }
+
   claim result.villages.size == draw.placements.size
   claim every i, shown in result.villages {
-    shown.code == draw.placements[i].code and shown.wave == draw.placements[i].wave + 1
+    stored = draw.placements[i]
+    shown.code == stored.code
+      and shown.group == stored.group
+      and shown.wave == stored.wave + 1
+      and shown.times_first == stored.times_first
+      and is_chance_of(shown.chance_first, stored.times_first, draw.kept)
   }
 
   waves = List.filled_by(draw.waves.size, wave => {
