@@ -2,7 +2,8 @@
 import error
 import server/http { SignedIn }
 import server/private_rows
-import ./envelope { Contents, Envelope, VillageKey }
+import server/saved_state { Tx }
+import ./envelope { Contents, Envelope, VillageKey, seal_of }
 import ./state { State }
 
 pub fn open_as_author(caller: SignedIn<Text>, envelope: Envelope) -> Contents? {
@@ -23,6 +24,17 @@ pub fn open_in_public(state: State, key: VillageKey) -> Contents? {
   if state.lotteries.read(key.0, lottery => lottery.seed.is_revealed()) != true { return none }
   envelope = try state.envelopes.get(key)
   envelope.contents.read(private_rows.read_as(envelope.contents.owner))
+}
+
+// Opens the envelope as the user who is saving it, and gives out nothing of what's inside.
+pub fn has_true_seal(tx: Tx, key: VillageKey, envelope: Envelope) -> Bool {
+  claim result
+    == (envelope.contents.owner == tx.user_id
+      and envelope.inside() is some(inside)
+      and envelope.seal == seal_of(key, inside))
+
+  contents = envelope.contents.read(private_rows.read_as(tx.user_id)) else return false
+  envelope.seal == seal_of(key, contents)
 }
 
 pub fn require_officer(state: State, key: VillageKey, member_id: Str) {

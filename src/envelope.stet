@@ -22,7 +22,7 @@ pub spec fn Envelope.inside(self) -> Contents? {
 }
 
 // The name comes last, since it's the only part that may have a slash.
-fn seal_of(key: VillageKey, contents: Contents) -> Hash {
+pub fn seal_of(key: VillageKey, contents: Contents) -> Hash {
   (id, county, code) = key
   Profile { name, latitude, longitude, households, poor_households, phone_households } =
     contents.profile

@@ -18,8 +18,15 @@ import ./results
 import ./state { coordinator_role, database }
 
 // A stored profile is opened only for its author, or once its lottery's seed is revealed. That
-// takes this claim and those of the two functions that it names.
-claim never uses private_rows.read_as except [access.open_as_author, access.open_in_public]
+// takes this claim and those of the functions that it names.
+claim never uses private_rows.read_as except [
+  access.open_as_author,
+  access.open_in_public,
+  access.has_true_seal,
+]
+
+// An index is the only other way to look inside one.
+claim never uses private_rows.Private.read_for_index
 
 fn add_routes(edit router: http.Router<Text>) {
   accounts.add_routes(edit router)

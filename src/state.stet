@@ -121,6 +121,22 @@ pub State is saved_state.Stored {
       tx.keeps_rule("officers submit as themselves, and not over a colleague", by_officers)
     proved require kept_authors
 
+    seals_are_true = envelopes.all_changes(before.envelopes, (key, _, later) => {
+      saved = later else return true
+      access.has_true_seal(tx, key, saved)
+    })
+
+    kept_seals = tx.keeps_rule("a seal is that of the profile stored with it", seals_are_true)
+    proved require kept_seals
+
+    // A village in any other county would land in no wave.
+    in_the_plan = envelopes.all_changes(before.envelopes, ((id, county, _), _, _) => {
+      lotteries.get(id) is some(lottery) and lottery.plan.counties.any(it => it.code == county)
+    })
+
+    kept_counties = tx.keeps_rule("a village is in one of its plan's counties", in_the_plan)
+    proved require kept_counties
+
     within_quota = envelopes.all_changes(before.envelopes, ((id, county, _), _, _) => {
       envelopes.count_under((id, county)) <= max_villages_per_county
     })

@@ -114,6 +114,45 @@ test "officers submit as themselves, and not over a colleague" {
   expect not is_allowed(submitted(), state => state.withdraw("v0"), by: "bo")
 }
 
+test "a seal fits only its own profile, salt and place" {
+  key: VillageKey = ("lake", "siaya", "v1")
+  profile = village_at(0).profile
+  honest = Envelope(key, "ann", Contents { profile, salt: "salt" })
+  expect is_allowed(submitted(), state => state.envelopes.put(key, honest))
+
+  other_profiles = [
+    Profile { ..profile, name: "Elsewhere" },
+    Profile { ..profile, latitude: 0.000001 },
+    Profile { ..profile, longitude: 34.000001 },
+    Profile { ..profile, households: 101 },
+    Profile { ..profile, poor_households: 1 },
+    Profile { ..profile, phone_households: 1 },
+  ]
+
+  other_keys: List<VillageKey> = [
+    ("coast", "siaya", "v1"),
+    ("lake", "busia", "v1"),
+    ("lake", "siaya", "v2"),
+  ]
+  var others =
+    other_profiles.map(it => Envelope(key, "ann", Contents { profile: it, salt: "salt" }))
+  others += other_keys.map(it => Envelope(it, "ann", Contents { profile, salt: "salt" }))
+  others.push(Envelope(key, "ann", Contents { profile, salt: "pepper" }))
+  for other in others {
+    forged = Envelope { ..honest, seal: other.seal }
+    expect not is_allowed(submitted(), state => state.envelopes.put(key, forged))
+  }
+}
+
+test "a village is in one of its plan's counties" {
+  county = each("busia", "kitui")
+  var before = announced()
+  before.officers.put(("lake", county, "ann"), Officer { name: "ann" })
+  key: VillageKey = ("lake", county, "v0")
+  sealed = Envelope(key, "ann", Contents { profile: village_at(0).profile, salt: "" })
+  expect is_allowed(before, state => state.envelopes.put(key, sealed)) == (county == "busia")
+}
+
 test "a county has at most 5,000 villages" {
   expect is_allowed(submitted(), state => for i in 1..5_000 { state.submit("v{i}") })
   expect not is_allowed(submitted(), state => for i in 1..5_001 { state.submit("v{i}") })
