@@ -6,8 +6,8 @@ import server/verbs { Verbs }
 import ./paging { Listing, PageWanted }
 import ./plan { Plan }
 import ./results
-import ./seed { Hash, Revealed, Seed, new_secret }
-import ./state { Lottery, Stage, database }
+import ./seed { Hash, Revealed, Seed, hash_of, new_secret }
+import ./state { Lottery, Stage, State, database }
 
 pub fn add_routes(edit router: http.Router<Text>) {
   router.write("POST /lotteries", announce)
@@ -69,19 +69,35 @@ data Closing is Json { coordinator_secret: Text }
 
 fn close(coordinator: Staff<Text>, request: Request, id: Str, closing: Closing) -> Response {
   database.write(request, coordinator, (state, tx) => {
-    var lottery = error.found(state.lotteries.get(id))
-    match lottery.stage(tx.now) {
-      :open => fail error.conflict("The deadline hasn't come yet.", code: "too_early")
-      :closed => fail error.conflict("The seed is already revealed.", code: "already_closed")
-      :awaiting_secret => {}
-    }
-
-    if not lottery.seed.reveal_with(closing.coordinator_secret) {
-      fail error.bad_request("That secret doesn't match the commitment.", code: "wrong_secret")
-    }
-
-    state.lotteries.put(id, lottery)
+    lottery = reveal_seed(edit state, id, closing.coordinator_secret, tx.now)
     results.queue_draws(edit tx, id, lottery.plan)
     http.json_of(200, view_of(id, lottery, tx.now))
   })
+}
+
+// Returns the lottery, now closed.
+inline fn reveal_seed(edit state: State, id: Str, coordinator_secret: Str, now: Moment) -> Lottery {
+  // From the deadline on, the right secret closes a lottery, once.
+  claim succeeds
+    == ((old state).lotteries.row(id) is some(was)
+      and now >= was.plan.deadline
+      and not was.seed.is_revealed()
+      and hash_of(coordinator_secret) == was.seed.coordinator_commitment)
+  claim if succeeds {
+    result.seed.is_revealed() and state.lotteries.row(id) == result
+  }
+
+  var lottery = error.found(state.lotteries.get(id))
+  match lottery.stage(now) {
+    :open => fail error.conflict("The deadline hasn't come yet.", code: "too_early")
+    :closed => fail error.conflict("The seed is already revealed.", code: "already_closed")
+    :awaiting_secret => {}
+  }
+
+  if not lottery.seed.reveal_with(coordinator_secret) {
+    fail error.bad_request("That secret doesn't match the commitment.", code: "wrong_secret")
+  }
+
+  state.lotteries.put(id, lottery)
+  lottery
 }

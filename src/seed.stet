@@ -43,9 +43,11 @@ pub fn Seed.reveal_with(edit self, given: Str) -> Bool {
   true
 }
 
-// Being revealed is the only change that a seed may undergo.
+// The only change that a seed may undergo is being revealed by the secret that was committed to.
 pub fn Seed.may_become(self, later: Seed) -> Bool {
-  self == later or self == Seed { ..later, coordinator_secret: none }
+  if self == later { return true }
+  given = later.coordinator_secret else return false
+  self == Seed { ..later, coordinator_secret: none } and hash_of(given) == @coordinator_commitment
 }
 
 pub data Revealed { service_secret: Text, coordinator_secret: Text, seed: Hash }
@@ -54,6 +56,11 @@ pub Revealed is Json
 // This is the only way to get a secret out of a Seed.
 pub fn Seed.revealed(self) -> Revealed? {
   claim (result is not none) == @is_revealed()
+  claim if result is some(shown) {
+    hash_of(shown.service_secret) == @service_commitment()
+      and shown.coordinator_secret == @coordinator_secret
+      and shown.seed == hash_of("{shown.service_secret}{shown.coordinator_secret}")
+  }
 
   coordinator_secret = try @coordinator_secret
   seed = hash_of("{@service_secret}{coordinator_secret}")

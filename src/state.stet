@@ -96,6 +96,14 @@ pub State is saved_state.Stored {
     kept_seeds = tx.keeps_rule("a seed is never replaced, and is revealed once", seeds_are_fixed)
     proved require kept_seeds
 
+    waits_for_deadline = lotteries.all_changes(before.lotteries, (_, earlier, later) => {
+      lottery = later else return true
+      not lottery.seed.is_revealed() or (earlier is not none and tx.now >= lottery.plan.deadline)
+    })
+
+    kept_deadline = tx.keeps_rule("a seed stays hidden until the deadline", waits_for_deadline)
+    proved require kept_deadline
+
     is_untouched = lotteries.all_changes(before.lotteries, (_, _, _) => false)
       and officers.all_changes(before.officers, (_, _, _) => false)
     tx.guard_rule("only a coordinator runs a lottery", tx.role >= coordinator_role or is_untouched)

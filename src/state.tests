@@ -59,6 +59,12 @@ test "a seed is never replaced or hidden again" {
   expect not is_allowed(announced(), state => state.edit_lottery(lottery => lottery.seed = other))
 }
 
+test "a seed is hidden when it's announced, and until the deadline" {
+  deadline = sample_plan().deadline
+  expect not is_allowed(announced(), state => state.close(), at: deadline - 1ms)
+  expect not is_allowed(State {}, state => state = closed(announced()), at: deadline)
+}
+
 fn State.appoint(edit self, name: Str) { @officers.put(("lake", "siaya", name), Officer { name }) }
 
 test "only a coordinator announces, appoints and closes" {
