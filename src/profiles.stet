@@ -18,7 +18,8 @@ pub fn add_routes(edit router: http.Router<Text>) {
   router.write("DELETE /lotteries/:id/counties/:county/villages/:code", withdraw)
 }
 
-data VillageView is Json { code: Text, seal: Hash, profile: Profile?, salt: Text? }
+pub data VillageView { code: Text, seal: Hash, profile: Profile?, salt: Text? }
+VillageView is Json
 
 fn view_of(code: Str, envelope: Envelope, opened: Contents?) -> VillageView {
   VillageView { code, seal: envelope.seal, profile: opened?.profile, salt: opened?.salt }
@@ -31,23 +32,35 @@ fn list(
   county: Str,
   wanted: PageWanted,
 ) -> Listing<VillageView> {
-  database.read(request, state => {
-    _ = error.found(state.lottery_with_county(id, county))
-    rows = state.envelopes.all().under((id, county))
-    page = rows.page(wanted.from, wanted.limit, (key, envelope) => {
-      view_of(key.2, envelope, access.open_in_public(state, key))
-    })
+  database.read(request, state => page_in(state, id, county, wanted))
+}
 
-    Listing { items: page.items, next: page.next }
+pub fn page_in(state: State, id: Str, county: Str, wanted: PageWanted) -> Listing<VillageView> {
+  // Until the reveal, the list has only codes and seals.
+  claim if succeeds
+      and state.lotteries.row(id) is some(lottery)
+      and not lottery.seed.is_revealed() {
+    every shown in result.items { shown.profile is none and shown.salt is none }
+  }
+
+  _ = error.found(state.lottery_with_county(id, county))
+  rows = state.envelopes.all().under((id, county))
+  page = rows.page(wanted.from, wanted.limit, (key, envelope) => {
+    view_of(key.2, envelope, access.open_in_public(state, key))
   })
+
+  Listing { items: page.items, next: page.next }
 }
 
 fn show_own(caller: SignedIn<Text>, id: Str, county: Str, code: Code) -> VillageView {
-  state = database.state()
-  access.require_officer(state, (id, county, code), caller.id)
-  envelope = error.found(state.envelopes.get((id, county, code)))
+  own_profile(database.state(), caller, (id, county, code))
+}
+
+pub fn own_profile(state: State, caller: SignedIn<Text>, key: VillageKey) -> VillageView {
+  access.require_officer(state, key, caller.id)
+  envelope = error.found(state.envelopes.get(key))
   contents = access.open_as_author(caller, envelope) else fail access.not_yours()
-  view_of(code, envelope, contents)
+  view_of(key.2, envelope, contents)
 }
 
 fn submit(
@@ -58,20 +71,49 @@ fn submit(
   code: Code,
   profile: Profile,
 ) -> Response {
-  key: VillageKey = (id, county, code)
   database.write(request, caller, (state, tx) => {
-    access.require_right_to_change(state, key, tx.user_id)
-    require_open(state, id, tx.now)
     contents = Contents { profile, salt: new_secret() }
-    envelope = Envelope(key, tx.user_id, contents)
-    if state.envelopes.has_conflict(key, envelope) {
-      fail error.conflict("Another county has a village with this code.", code: "code_taken")
-    }
-
-    is_new = not state.envelopes.has(key)
-    state.envelopes.put(key, envelope)
-    http.json_of(if is_new { 201 } else { 200 }, view_of(code, envelope, contents))
+    put_profile(edit state, (id, county, code), tx.user_id, tx.now, contents)
   })
+}
+
+// An officer of the county is in time, and no colleague who still serves has this village.
+spec fn may_change(state: State, key: VillageKey, officer: Text, now: Moment) -> Bool {
+  (id, county, _) = key
+  lottery = state.lotteries.row(id) else return false
+  author = state.envelopes.row(key)?.contents.owner else officer
+  now < lottery.plan.deadline
+    and not lottery.seed.is_revealed()
+    and lottery.plan.counties.any(it => it.code == county)
+    and state.officers.row((id, county, officer)) is not none
+    and (author == officer or state.officers.row((id, county, author)) is none)
+}
+
+pub inline fn put_profile(
+  edit state: State,
+  key: VillageKey,
+  officer: Str,
+  now: Moment,
+  contents: Contents,
+) -> Response {
+  // A fair submission is accepted, and what's stored is what was sent.
+  claim succeeds
+    == (may_change(old state, key, officer, now)
+      and not (old state).envelopes.has_conflict(key, Envelope(key, officer, contents)))
+  claim if succeeds {
+    state.envelopes.row(key) is some(stored) and stored.inside() == contents
+  }
+
+  access.require_right_to_change(state, key, officer)
+  require_open(state, key.0, now)
+  envelope = Envelope(key, officer, contents)
+  if state.envelopes.has_conflict(key, envelope) {
+    fail error.conflict("Another county has a village with this code.", code: "code_taken")
+  }
+
+  is_new = not state.envelopes.has(key)
+  state.envelopes.put(key, envelope)
+  http.json_of(if is_new { 201 } else { 200 }, view_of(key.2, envelope, contents))
 }
 
 fn withdraw(
@@ -81,14 +123,21 @@ fn withdraw(
   county: Str,
   code: Code,
 ) -> Response {
-  key: VillageKey = (id, county, code)
   database.write(request, caller, (state, tx) => {
-    access.require_right_to_change(state, key, tx.user_id)
-    require_open(state, id, tx.now)
-    if not state.envelopes.has(key) { fail error.not_found() }
-    state.envelopes.remove(key)
+    remove_profile(edit state, (id, county, code), tx.user_id, tx.now)
     http.empty(204)
   })
+}
+
+pub inline fn remove_profile(edit state: State, key: VillageKey, officer: Str, now: Moment) {
+  claim succeeds
+    == (may_change(old state, key, officer, now) and (old state).envelopes.row(key) is not none)
+  claim if succeeds { state.envelopes.row(key) is none }
+
+  access.require_right_to_change(state, key, officer)
+  require_open(state, key.0, now)
+  if not state.envelopes.has(key) { fail error.not_found() }
+  state.envelopes.remove(key)
 }
 
 fn require_open(state: State, id: Str, now: Moment) {
