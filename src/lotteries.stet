@@ -16,7 +16,7 @@ pub fn add_routes(edit router: http.Router<Text>) {
   router.write("POST /lotteries/:id/close", close)
 }
 
-data LotteryView is Json {
+pub data LotteryView is Json {
   id: Text,
   stage: Stage,
   plan: Plan,
@@ -25,7 +25,7 @@ data LotteryView is Json {
   revealed: Revealed?,
 }
 
-fn view_of(id: Str, lottery: Lottery, now: Moment) -> LotteryView {
+pub fn view_of(id: Str, lottery: Lottery, now: Moment) -> LotteryView {
   LotteryView {
     id,
     stage: lottery.stage(now),
@@ -76,7 +76,12 @@ fn close(coordinator: Staff<Text>, request: Request, id: Str, closing: Closing) 
 }
 
 // Returns the lottery, now closed.
-inline fn reveal_seed(edit state: State, id: Str, coordinator_secret: Str, now: Moment) -> Lottery {
+pub inline fn reveal_seed(
+  edit state: State,
+  id: Str,
+  coordinator_secret: Str,
+  now: Moment,
+) -> Lottery {
   // From the deadline on, the right secret closes a lottery, once.
   claim succeeds
     == ((old state).lotteries.row(id) is some(was)

@@ -13,6 +13,7 @@ import ./access
 import ./accounts
 import ./lotteries
 import ./officers
+import ./privacy
 import ./profiles
 import ./results
 import ./state { coordinator_role, database }

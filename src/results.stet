@@ -56,7 +56,7 @@ fn save(edit state: State, edit _tx: Tx, pending: PendingDraw, finished: Finishe
   state.publish(pending.id, pending.county, finished)
 }
 
-type OutcomeView = pending | drawn(DrawView) | no_draw(NoDrawView)
+pub type OutcomeView = pending | drawn(DrawView) | no_draw(NoDrawView)
 OutcomeView is Json { tag = :member("status") }
 
 data NoDrawView { reason: NoDraw }
@@ -83,7 +83,7 @@ fn show(_: Anyone, request: Request, id: Str, county: Str) -> OutcomeView {
   database.read(request, state => outcome_in(state, id, county))
 }
 
-fn outcome_in(state: State, id: Str, county: Str) -> OutcomeView {
+pub fn outcome_in(state: State, id: Str, county: Str) -> OutcomeView {
   claim succeeds
     == (state.lotteries.row(id) is some(lottery)
       and lottery.plan.counties.any(it => it.code == county))
