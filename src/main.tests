@@ -8,41 +8,14 @@ import server/scenarios {
   wait,
 }
 import ./draw { Inputs }
-import ./plan { Plan }
 import ./samples { sample_plan, village_at }
-import ./village { Village }
+import ./scenes {
+  Opened, announce, announcement, await_outcome, close, filled_lottery, log_in_coordinator,
+  new_officer, open_lottery, siaya_villages, sign_up, submit, with_server,
+}
 import ./seed { hash_of }
 
 with scenarios
-
-fn with_server(scene: fn()) {
-  scenarios.run(
-    main,
-    settings: ["COORDINATOR_NAME=wanjiru", "COORDINATOR_PASSWORD=a long phrase"],
-    scene,
-  )
-}
-
-fn enter(path: Str, name: Str) -> TestClient {
-  as_user(name).with_login(anonymous().post(path, "name={name}&password=a+long+phrase", :form))
-}
-
-fn sign_up(name: Str) -> TestClient { enter("/join", name) }
-fn log_in_coordinator() -> TestClient { enter("/login", "wanjiru") }
-
-fn announcement(phrase: Str = "heads", deadline: Moment? = none) -> Text {
-  plan = Plan { ..sample_plan(), deadline: deadline else sample_plan().deadline }
-  json.object().put("plan", plan).put("coordinator_commitment", hash_of(phrase)).finish()
-}
-
-// Returns the new lottery's path.
-fn announce(coordinator: TestClient, phrase: Str = "heads", deadline: Moment? = none) -> Text {
-  "/lotteries/{coordinator.post("/lotteries", announcement(phrase, deadline)).text_at("id")}"
-}
-
-fn close(client: TestClient, lottery: Str, phrase: Str = "heads") -> Reply {
-  client.post("{lottery}/close", json.object().put("coordinator_secret", phrase).finish())
-}
 
 test "only a coordinator announces a lottery" {
   with_server(() => {
@@ -133,26 +106,6 @@ test "a coordinator appoints and dismisses a county's officers" {
   })
 }
 
-fn new_officer(coordinator: TestClient, county: Str, name: Str) -> TestClient {
-  officer = sign_up(name)
-  expect coordinator.put("{county}/officers/{name}", "").status() == 204
-  officer
-}
-
-fn submit(officer: TestClient, county: Str, village: Village) -> Reply {
-  officer.put("{county}/villages/{village.code}", json.encode(village.profile))
-}
-
-// An open lottery, with Ann as an officer of Siaya. The two texts are paths.
-data Opened { coordinator: TestClient, ann: TestClient, lottery: Text, siaya: Text }
-
-fn open_lottery() -> Opened {
-  coordinator = log_in_coordinator()
-  lottery = announce(coordinator)
-  siaya = "{lottery}/counties/siaya"
-  Opened { coordinator, ann: new_officer(coordinator, siaya, "ann"), lottery, siaya }
-}
-
 test "a profile can be corrected until the deadline, and is sealed until closing" {
   with_server(() => {
     Opened { coordinator, ann, lottery, siaya } = open_lottery()
@@ -241,27 +194,6 @@ test "a profile that makes no sense is refused" {
       expect ann.put("{siaya}/villages/v0", body.replace(right, wrong)).status() == 400
     }
   })
-}
-
-// Siaya's only balanced schedules put the neighbors v0 and v1 in one wave, and the rest in the
-// other.
-fn siaya_villages() -> List<Village> {
-  [(0, 80), (1, 20), (50, 45), (70, 60)].map(((step, poor)) => village_at(step, 100, poor))
-}
-
-// Busia is left with no villages.
-fn filled_lottery() -> Opened {
-  opened = open_lottery()
-  for village in siaya_villages() {
-    expect submit(opened.ann, opened.siaya, village).status() == 201
-  }
-
-  opened
-}
-
-fn await_outcome(county: Str) -> Reply {
-  expect becomes_true(30m, () => anonymous().get("{county}/draw").text_at("status") != "pending")
-  anonymous().get("{county}/draw")
 }
 
 test "closing publishes each county's waves and chances, or why it has no draw" {

@@ -1,0 +1,74 @@
+// Steps that the tests of the whole server share.
+import json
+import server/scenarios { Reply, TestClient, anonymous, as_user, becomes_true }
+import ./main
+import ./plan { Plan }
+import ./samples { sample_plan, village_at }
+import ./seed { hash_of }
+import ./village { Village }
+
+pub const settings = ["COORDINATOR_NAME=wanjiru", "COORDINATOR_PASSWORD=a long phrase"]
+
+pub fn with_server(scene: fn()) { scenarios.run(main.main, settings: settings, scene) }
+
+fn enter(path: Str, name: Str) -> TestClient {
+  as_user(name).with_login(anonymous().post(path, "name={name}&password=a+long+phrase", :form))
+}
+
+pub fn sign_up(name: Str) -> TestClient { enter("/join", name) }
+pub fn log_in_coordinator() -> TestClient { enter("/login", "wanjiru") }
+
+pub fn announcement(phrase: Str = "heads", deadline: Moment? = none) -> Text {
+  plan = Plan { ..sample_plan(), deadline: deadline else sample_plan().deadline }
+  json.object().put("plan", plan).put("coordinator_commitment", hash_of(phrase)).finish()
+}
+
+// Returns the new lottery's path.
+pub fn announce(coordinator: TestClient, phrase: Str = "heads", deadline: Moment? = none) -> Text {
+  "/lotteries/{coordinator.post("/lotteries", announcement(phrase, deadline)).text_at("id")}"
+}
+
+pub fn close(client: TestClient, lottery: Str, phrase: Str = "heads") -> Reply {
+  client.post("{lottery}/close", json.object().put("coordinator_secret", phrase).finish())
+}
+
+pub fn new_officer(coordinator: TestClient, county: Str, name: Str) -> TestClient {
+  officer = sign_up(name)
+  expect coordinator.put("{county}/officers/{name}", "").status() == 204
+  officer
+}
+
+pub fn submit(officer: TestClient, county: Str, village: Village) -> Reply {
+  officer.put("{county}/villages/{village.code}", json.encode(village.profile))
+}
+
+// An open lottery, with Ann as an officer of Siaya. The two texts are paths.
+pub data Opened { coordinator: TestClient, ann: TestClient, lottery: Text, siaya: Text }
+
+pub fn open_lottery() -> Opened {
+  coordinator = log_in_coordinator()
+  lottery = announce(coordinator)
+  siaya = "{lottery}/counties/siaya"
+  Opened { coordinator, ann: new_officer(coordinator, siaya, "ann"), lottery, siaya }
+}
+
+// Siaya's only balanced schedules put the neighbors v0 and v1 in one wave, and the rest in the
+// other.
+pub fn siaya_villages() -> List<Village> {
+  [(0, 80), (1, 20), (50, 45), (70, 60)].map(((step, poor)) => village_at(step, 100, poor))
+}
+
+// Busia is left with no villages.
+pub fn filled_lottery() -> Opened {
+  opened = open_lottery()
+  for village in siaya_villages() {
+    expect submit(opened.ann, opened.siaya, village).status() == 201
+  }
+
+  opened
+}
+
+pub fn await_outcome(county: Str) -> Reply {
+  expect becomes_true(30m, () => anonymous().get("{county}/draw").text_at("status") != "pending")
+  anonymous().get("{county}/draw")
+}
