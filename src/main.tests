@@ -125,7 +125,6 @@ test "a profile can be corrected until the deadline, and is sealed until closing
   })
 }
 
-// server/two_worlds doesn't fit here, since a public seal is meant to differ with its profile.
 test "until closing, no route shows a profile or its salt to anyone but its officer" {
   with_server(() => {
     Opened { coordinator, ann, lottery, siaya } = open_lottery()
