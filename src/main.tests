@@ -314,7 +314,30 @@ test "an officer has no rights in another lottery, as a coordinator, or once dis
   ])
 }
 
+// Adds two lotteries that have profiles: one that's closed, and one that's ready to close. The
+// search only sends requests as `people`, so here the coordinator is one of them.
+fn set_up_every_stage(name: Str) -> Customer {
+  Customer { people, staff, .. } = set_up_customer(name)
+  (officer, coordinator) = (people[0], staff[0])
+  lottery_paths = ["{name}'s closed one", "{name}'s ready one"].map(phrase => {
+    lottery = announce(coordinator, phrase, Clock.now() + 2s)
+    siaya = "{lottery}/counties/siaya"
+    expect coordinator.put("{siaya}/officers/{name}", "").status() == 204
+    for step in [0, 50] {
+      expect submit(officer, siaya, village_at(step)).status() == 201
+    }
+
+    // This gives the search a request that will work once the deadline has passed.
+    expect close(coordinator, lottery, phrase).text_at("error") == "too_early"
+    lottery
+  })
+
+  wait(3s)
+  expect close(coordinator, lottery_paths[0], "{name}'s closed one").status() == 200
+  Customer { people: [coordinator, officer] }
+}
+
 test "no sequence of requests breaks a rule" (search: request_search.Seed) {
   set_time_limit(5m)
-  request_search.run(with_server, search, set_up_customer)
+  request_search.run(with_server, search, set_up_every_stage)
 }
