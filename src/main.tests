@@ -164,6 +164,20 @@ test "a village is its officer's until they're dismissed" {
   })
 }
 
+test "a repeated submission gets its receipt only for its own officer, while they serve" {
+  with_server(() => {
+    Opened { coordinator, ann, siaya, .. } = open_lottery()
+    bo = new_officer(coordinator, siaya, "bo").with_header("idempotency-key", "first-try")
+    keyed_ann = ann.with_header("idempotency-key", "first-try")
+    receipt = submit(keyed_ann, siaya, village_at(0))
+    expect receipt.status() == 201 and submit(keyed_ann, siaya, village_at(0)).body == receipt.body
+    expect submit(bo, siaya, village_at(0)).text_at("error") == "not_yours"
+
+    expect coordinator.delete("{siaya}/officers/ann").status() == 204
+    expect not submit(keyed_ann, siaya, village_at(0)).contains(receipt.text_at("salt"))
+  })
+}
+
 test "a village can't be entered in two counties, even at the same moment" {
   with_server(() => {
     Opened { coordinator, ann, lottery, siaya } = open_lottery()

@@ -106,7 +106,11 @@ pub State is saved_state.Stored {
 
     is_untouched = lotteries.all_changes(before.lotteries, (_, _, _) => false)
       and officers.all_changes(before.officers, (_, _, _) => false)
-    tx.guard_rule("only a coordinator runs a lottery", tx.role >= coordinator_role or is_untouched)
+    kept_roles = tx.keeps_rule(
+      "only a coordinator runs a lottery",
+      tx.role >= coordinator_role or is_untouched,
+    )
+    proved require kept_roles
 
     only_while_open = envelopes.all_changes(before.envelopes, ((id, _, _), _, _) => {
       lotteries.get(id) is some(lottery)
