@@ -185,8 +185,8 @@ fn Inputs.try_schedule(self, groups: Groups, number: Size) -> Candidate? {
   Candidate { schedule, waves }
 }
 
-// Checks all that can be checked of an outcome without the seed. That leaves out the groups' names,
-// the choice, the counts, and whether any schedule should have been kept.
+// Checks an outcome without generating any schedule. It doesn't look at the groups' names,
+// the choice, the counts, or whether any schedule should have been kept.
 pub fn Inputs.allow(self, outcome: Outcome) -> Bool {
   (wave_count, room) = (@county.capacities.size, @county.capacities.sum())
   match outcome {

@@ -88,7 +88,7 @@ pub fn submitting_tells_nothing(
 ) -> ProofOnly<Bool> {
   claim result
 
-  // Nor can it compare two indexes, so that a code is taken in both or in neither is only tested.
+  // A proof can't compare two indexes, so the check for a taken code is left to the tests.
   new = Envelope(key, officer, sent)
   swapped = swap.applied_to(state, officer) else return proof_only(true)
   if swapped.envelopes.has_conflict(key, new) != state.envelopes.has_conflict(key, new) {

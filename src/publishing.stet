@@ -2,22 +2,22 @@
 // `draw_county` is true of what's published.
 part of state
 
-// These are the lottery's plan and revealed seed, one of its counties, and each of that county's
-// stored profiles once, in the order of their codes.
+// These are the lottery's plan and revealed seed, one of its counties, and that county's villages.
 spec fn State.has_inputs(self, id: Text, county: Text, inputs: Inputs) -> Bool {
-  opaque
   lottery = @lotteries.row(id) else return false
-  villages = inputs.villages
   inputs.plan == lottery.plan
     and lottery.plan.counties.has(inputs.county)
     and inputs.county.code == county
     and lottery.seed.revealed()?.seed == inputs.seed
+    and @has_villages(id, county, inputs.villages)
+}
+
+// These are the county's stored profiles, each once, in the order of their codes.
+spec fn State.has_villages(self, id: Text, county: Text, villages: [Village]) -> Bool {
+  opaque
+  villages.all_distinct(village => village.code)
     and every i in 1..villages.size { villages[i - 1].code < villages[i].code }
-    and villages.all_distinct(village => village.code)
-    and every village in villages {
-      @envelopes.row((id, county, village.code)) is some(stored)
-        and stored.inside()?.profile == village.profile
-    }
+    and every village in villages { @has_profile((id, county, village.code), village.profile) }
     and every code: Text {
       if @envelopes.row((id, county, code)) is not none {
         any village in villages { village.code == code }
@@ -25,19 +25,48 @@ spec fn State.has_inputs(self, id: Text, county: Text, inputs: Inputs) -> Bool {
     }
 }
 
+spec fn State.has_profile(self, key: VillageKey, profile: Profile) -> Bool {
+  @envelopes.row(key) is some(stored) and stored.inside()?.profile == profile
+}
+
 // Returns what a county's draw is made from, once the seed is revealed.
 pub fn State.draw_inputs(self, id: Str, county_code: Str) -> Inputs? {
   claim if result is some(inputs) { @has_inputs(id, county_code, inputs) }
+  claim if @lotteries.row(id) is some(stored) and stored.seed.is_revealed() {
+    (result is not none) == stored.plan.counties.any(it => it.code == county_code)
+  }
 
   lottery = try @lotteries.get(id)
   county = try lottery.plan.county(county_code)
   revealed = try lottery.seed.revealed()
-  villages = @envelopes.keys_in(:under((id, county_code))).map(key => {
-    contents = access.open_in_public(self, key) else panic("the reveal opens every envelope")
-    Village { code: key.2, profile: contents.profile }
-  })
-
+  villages = @opened_villages(id, county_code)
   Inputs { plan: lottery.plan, county, villages, seed: revealed.seed }
+}
+
+fn State.opened_villages(self, id: Str, county: Str) -> List<Village> {
+  claim @has_villages(id, county, result)
+
+  keys = @envelopes.keys_in(:under((id, county)))
+  villages = keys.map(key => @opened_village(key))
+
+  // Without these steps, the search for this proof sometimes reaches its limit.
+  prove every i, key in keys {
+    key == (id, county, villages[i].code) and @has_profile(key, villages[i].profile)
+  }
+
+  prove every i in 1..villages.size { villages[i - 1].code < villages[i].code }
+  prove every code: Text {
+    if @envelopes.row((id, county, code)) is not none { keys.has((id, county, code)) }
+  }
+
+  villages
+}
+
+fn State.opened_village(self, key: VillageKey) -> Village {
+  claim result.code == key.2 and @has_profile(key, result.profile)
+
+  contents = access.open_in_public(self, key) else panic("the reveal opens every envelope")
+  Village { code: key.2, profile: contents.profile }
 }
 
 // Saves a county's outcome. The draw ran outside this change, since it can take a minute.

@@ -9,7 +9,7 @@ import ./envelope { Envelope, VillageKey }
 import ./finished { Finished }
 import ./plan { Plan, max_villages_per_county }
 import ./seed { Seed }
-import ./village { Village }
+import ./village { Profile, Village }
 
 pub const coordinator_role = 1
 

@@ -4,7 +4,6 @@ import ./samples { sample_plan, village_at }
 import ./balance
 import ./draw { Draw, NoDraw, Placement }
 import ./envelope { Contents }
-import ./village { Profile }
 
 fn is_allowed(
   before: State,
