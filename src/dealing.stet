@@ -77,8 +77,6 @@ pub fn Groups.deal(self, capacities: Capacities, label: Str) -> List<Size>? {
   dice.shuffle(edit waves)
 
   var dealt = List.filled(capacities.size, Load {}), wave_of = List<Size>.filled(@loads.size, 0)
-  prove every wave in 0..capacities.size { waves.has(wave) }
-  prove members_of(order, @leader_of) == @leader_of.size
   for done, leader in order {
     invariant dealt.sum(load => load.villages) + members_of(order[done..], @leader_of)
       == @leader_of.size

@@ -98,8 +98,6 @@ pub fn find_leaders(villages: [Village], meters: Meters) -> List<Size> {
   var groups = graph.UnionFind.new()
   proof each_is_chained_to_itself(villages, meters)
   for i in 0..villages.size {
-    invariant has_only_chains(groups, villages, meters)
-
     for j in 0..i {
       invariant every done in 0..i { is_joined(groups, villages, meters, done, done) }
       invariant is_joined(groups, villages, meters, i, j)

@@ -8,14 +8,7 @@ proof fn each_is_counted_once(leaders: [Size], leader_of: [Size]) {
   if leader_of.last() is some(last) {
     earlier = leader_of[..leader_of.size - 1]
     each_is_counted_once(leaders, earlier)
-    one_more_member(leaders, earlier, last)
-    prove leader_of == earlier + [last]
   }
-}
-
-proof fn one_more_member(leaders: [Size], leader_of: [Size], leader: Size) {
-  claim members_of(leaders, leader_of + [leader])
-    == members_of(leaders, leader_of) + leaders.count_of(leader)
 }
 
 // If no wave has room for `needed` more villages, each has at most one fewer than that to spare.

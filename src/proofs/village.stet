@@ -39,15 +39,15 @@ proof fn neighbors_link(villages: [Village], meters: Meters, i: Size, j: Size, a
     are_chained(villages, meters, k, a) == are_chained(villages, meters, k, b)
   } by {
     chains_connect(villages, meters, k, a, b)
-    chains_connect(villages, meters, k, b, a)
+    chains_connect(villages, meters, k, b, a)  // for the other direction
   }
 
   prove Chain { stops: [i, j] }.joins(villages, meters, i, j)
 
   chains_reverse(villages, meters, i, a)
   chains_connect(villages, meters, a, i, j)
-  chains_connect(villages, meters, a, j, b)
-  chains_reverse(villages, meters, a, b)
+  chains_connect(villages, meters, a, j, b)  // So a chain runs from a, through i and j, to b,
+  chains_reverse(villages, meters, a, b)     // and back.
 }
 
 proof fn chains_reverse(villages: [Village], meters: Meters, a: Int, b: Int) {
