@@ -9,12 +9,12 @@
 
 ## Rules that always hold
 1. In a county that has a draw, every village lands in exactly one wave.
-2. Nearby villages start in the same wave.
-3. The chosen schedule meets the balance limits and the wave capacities, or no draw is issued.
+2. A group is just the villages that chains of nearby pairs join, and they start in the same wave.
+3. The chosen schedule meets the balance limits and the wave capacities, or no draw is issued. A county has no draw only if no generated schedule meets them, and the reason given is true.
 4. The limits, the capacities and the seed are fixed before any profile comes in, and never change.
-5. Until closing, nobody is shown the seed, and only its own officer is shown a profile.
+5. Until closing, nobody is shown the seed, and only its own officer is shown a profile. Nobody else learns more of either than its hash. Closing waits for the deadline.
 6. Once the seed is revealed, no profile changes and no draw is repeated.
-7. Anyone can redo the draw from what is published, and gets the same waves and chances.
+7. Anyone can redo the draw from what is published, and gets the same waves and chances. Each profile matches its seal, and each secret its commitment.
 
 ## Other rules
 - A plan can't be amended or canceled, and a coordinator's secret can't be used for two lotteries. A lottery whose secret is lost stays sealed.

@@ -44,7 +44,7 @@ curl -s $lottery/counties/siaya/draw | jq -c '.villages[]'
 audit/audit.py check $lottery tmp/record.json
 ```
 
-A county that can't meet its plan gets no draw, for good. So leave some spare capacity, above all where groups are large, and ask for many schedules.
+A county that can't meet its plan gets no draw, for good. So ask for many schedules, and leave some spare capacity. With (waves − 1) × (villages in the largest group − 1) spare places, every group finds room in every schedule.
 
 ## Routes
 `COUNTY` stands for `/lotteries/:id/counties/:county`. A list takes `?limit=` and `?from=`, and returns `items`, with a `next` cursor if there are more.
@@ -64,21 +64,47 @@ A county that can't meet its plan gets no draw, for good. So leave some spare ca
 A plan may have 47 counties, each with 24 waves, 5,000 villages and 100,000 schedules. A county at all three limits takes about a minute to draw.
 
 ## How sure it is
-**Proved**
-- Whenever a county's draw is issued, each village that it was given is in exactly one wave, and nearby villages share theirs.
-- Every schedule is checked against the capacities and the balance limits before it's kept. That check is exact, it uses the waves' true totals, and no schedule can be issued without passing it.
-- No route or job can change a plan or a seed, change a profile after the deadline or the reveal, or replace or remove a county's outcome.
+### Proved
+**The draw** (src/draw.stet, village.stet and dealing.stet)
+- In a draw, each village is in exactly one wave. A group is just the villages that chains of nearby pairs join, and those with the same `group` share a wave.
+- Every schedule is checked against the capacities and the balance limits, exactly and on its true totals. It's kept if it passes, and only then.
+- There's no draw only if the reason given is true. With the spare capacity above, no schedule is discarded for lack of room.
+- The waves are those of the kept schedule that the seed's roll picks. `schedules_kept` and `times_first` count the kept schedules.
+
+These stop at the distance formula, the dice, and which wave a group is dealt to. So they don't show that the draw is fair. And `no_schedule_kept` means that none of the generated schedules qualified, not that none could.
+
+**What's stored and shown** (src/publishing.stet and results.stet)
+- A stored outcome is that draw, made from the stored plan and seed and all of the county's stored profiles. The draw's inputs are compared with the stored ones at each save, and only the state's own module can add an outcome.
+- The reply has all of the stored outcome, and each chance is rounded to the nearest millionth.
+
+**Every route and job** (src/state.stet). Each of these is also checked on every save.
+- Only a coordinator announces, appoints, dismisses and closes.
+- A plan and a seed never change. A seed is revealed once, no earlier than the deadline, by the secret that was committed to.
+- No profile changes after the deadline or the reveal, and no outcome is replaced or removed.
 - Only a county's officers change its profiles, and never those of a colleague who still serves.
-- A stored profile is opened only for its own officer, or after the reveal.
+- A profile is saved with its own seal, in one of the plan's counties.
 
-The proofs trust the server library's sign-in and storage.
+**What's accepted** (src/profiles.stet and lotteries.stet)
+- A submission or a withdrawal that keeps those rules is accepted, unless the code is taken or there's nothing to withdraw. The profile is stored as it was sent. The quota or a full disk can still refuse the save.
+- From the deadline on, the right secret closes a lottery.
 
-**Checked on every save:** only a coordinator announces, appoints and closes, and a draw comes after the reveal and lists exactly its county's stored villages. A village's code is in only one of a lottery's counties.
+**What's hidden until closing** (src/access.stet, profiles.stet and privacy.stet)
+- A stored profile is opened only for its own officer, and the list of villages has no profiles or salts.
+- Rereading, submitting, withdrawing, asking for the draw and a refused closing give the same answer whatever another officer's profile is under its seal, and whatever the service's secret is. That leaves out whether a code is taken.
+- A lottery shows nothing of the service's secret but its hash.
 
-**Only tested**
+The proofs trust the server library's sign-in and storage. Those about a reply or an acceptance end at the function that a handler calls. None says that a call won't panic.
+
+### Checked on every save, and not proved
+- A village's code is in only one of a lottery's counties, and a county has at most 5,000 villages.
+- Whatever made it, an outcome is checked again: a draw for its villages, totals, capacities, limits and neighbors, and a "no draw" for a reason that fits the number of villages. A true draw is proved to pass.
+
+### Only tested
 - The distance that "nearby" rests on is within half a percent of the true one.
-- The draw is given the stored plan and profiles, and its reply shows what was stored.
-- A draw is issued if any generated schedule qualifies, the choice is fair, and the chances are right. The audit, which shares no code with the service, gets the same answers.
-- No reply shows the seed early, closing waits for the deadline, and it survives races, crashes and disk faults.
+- The dice, the dealing, the seals and the hashes follow [the method](audit/METHOD.md): the audit, which shares no code with the service, gets the same answers. Villages go first as often as their chances say.
+- Handlers pass on the real caller and request, and closing starts every county's draw. It survives races, crashes and disk faults.
+- No route gives away a profile, a salt or the service's secret before closing. Two servers that differ only in those are sent the same reads and writes on every route, and their replies are compared, apart from ids, cursors, dates and the public hashes.
+- Generated requests break no rule and get no 500, in lotteries that are open, ready to close and closed.
 
-**Not covered:** profiles aren't encrypted on the server's disk, so its operator could read them, and could foresee the draw if the coordinator shared their secret. Nothing checks that a profile is truthful, or that one village wasn't entered under two codes.
+### Not covered
+Profiles aren't encrypted on the server's disk, so its operator could read them, and could foresee the draw if the coordinator shared their secret. Nothing checks what a reply's timing gives away, that a profile is truthful, or that one village wasn't entered under two codes.
