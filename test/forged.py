@@ -1,0 +1,63 @@
+#!/usr/bin/env python3
+"""Plays a dishonest service, which has to give out its seals first and learns the seed later."""
+import sys
+from pathlib import Path
+
+sys.path.insert(0, str(Path(__file__).resolve().parents[1] / "audit"))
+import audit
+
+SALT = "5a" * 32
+
+
+def sealed(county, code, name="Akala", households=100):
+    profile = {"name": name, "latitude": 0, "longitude": 34, "households": households,
+               "poor_households": 10, "phone_households": 20}
+    village = {"code": code, "salt": SALT, "profile": profile}
+    return {**village, "seal": audit.seal_of("lake", county, village)}
+
+
+def announced(stage, villages):
+    """What's public about a lottery that has these villages, by county."""
+    plan = {
+        "nearby_meters": 0,
+        "schedules": 10,
+        "limits": {"size_gap": 100, "poverty_gap": 100, "phone_gap": 100},
+        "counties": [{"code": county, "capacities": [5, 5]} for county in villages],
+    }
+    return {"id": "lake", "stage": stage, "plan": plan, "villages": villages,
+            "service_commitment": audit.hash_of("tails"), "coordinator_commitment": audit.hash_of("heads")}
+
+
+def closed(villages):
+    """The same once it's closed, with the draws that these villages truly give."""
+    published, seed = announced("closed", villages), audit.hash_of("tailsheads")
+    published["revealed"] = {"service_secret": "tails", "coordinator_secret": "heads", "seed": seed}
+    published["draws"] = {}
+    for county in published["plan"]["counties"]:
+        profiles = {village["code"]: village["profile"] for village in villages[county["code"]]}
+        published["draws"][county["code"]] = audit.redo_draw(published["plan"], county, profiles, seed)
+    return published
+
+
+def is_confirmed(recorded, revealed):
+    published = closed(revealed)
+    try:
+        audit.compare_with_record(published, announced("awaiting_secret", recorded))
+        audit.check(published)
+    except audit.Mismatch:
+        return False
+    return True
+
+
+def test_a_name_cannot_hide_a_second_profile():
+    village = sealed("siaya", "v0", name="X/lake/siaya/v0/0/34000000/900/10/20/Akala")
+    swapped = {
+        **village,
+        "salt": f"{SALT}/lake/siaya/v0/0/34000000/100/10/20/X",
+        "profile": {**village["profile"], "name": "Akala", "households": 900},
+    }
+    assert is_confirmed({"siaya": [village]}, {"siaya": [village]})
+    assert not is_confirmed({"siaya": [village]}, {"siaya": [swapped]})
+
+
+test_a_name_cannot_hide_a_second_profile()
