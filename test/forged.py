@@ -1,5 +1,7 @@
 #!/usr/bin/env python3
 """Plays a dishonest service, which has to give out its seals first and learns the seed later."""
+import itertools
+import random
 import sys
 from pathlib import Path
 
@@ -60,4 +62,29 @@ def test_a_name_cannot_hide_a_second_profile():
     assert not is_confirmed({"siaya": [village]}, {"siaya": [swapped]})
 
 
+def readings(text, village):
+    """Every salt and profile for which METHOD.md's formula gives this text."""
+    pieces = text.split("/")
+    for at in range(1, len(pieces) - 8):
+        place, rest = pieces[at:at + 5], pieces[at + 5:]
+        if place[:3] != ["lake", "siaya", village["code"]] or not "".join(place[3:]).isdigit():
+            continue
+        for cuts in itertools.combinations(range(1, len(rest)), 3):
+            *counts, name = ["/".join(rest[a:b]) for a, b in zip((0, *cuts), (*cuts, None))]
+            profile = {"name": name, "latitude": int(place[3]) / 10**6, "longitude": int(place[4]) / 10**6}
+            profile.update(zip(audit.COUNTS, [int(count) if count.isdigit() else count for count in counts]))
+            yield {**village, "salt": "/".join(pieces[:at]), "profile": profile}
+
+
+def test_a_seal_opens_in_just_one_way():
+    rng = random.Random(1)
+    for _ in range(200):
+        name = "/".join(rng.choices(["A", "7", SALT, "lake/siaya/v0/1/2/3/2/1"], k=rng.randint(1, 3)))
+        village = sealed("siaya", "v0", name)
+        text = f"{SALT}/lake/siaya/v0/0/34000000/100/10/20/{name}"
+        confirmed = [it for it in readings(text, village) if is_confirmed({"siaya": [village]}, {"siaya": [it]})]
+        assert confirmed == [village], f"{len(confirmed)} profiles fit the seal of {name}"
+
+
+test_a_seal_opens_in_just_one_way()
 test_a_name_cannot_hide_a_second_profile()
