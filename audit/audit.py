@@ -42,7 +42,10 @@ def position(profile):
 def seal_of(lottery_id, county, village):
     profile = village["profile"]
     parts = [village["salt"], lottery_id, county, village["code"], *position(profile)]
-    return hash_of("/".join(map(str, parts + [profile[key] for key in COUNTS + ["name"]])))
+    parts = [str(part) for part in parts + [profile[key] for key in COUNTS]]
+    require(not any("/" in part for part in parts),
+            f"{county}: the seal of {village['code']} could stand for more than one profile")
+    return hash_of("/".join(parts + [str(profile["name"])]))
 
 
 def dice(label):
