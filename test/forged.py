@@ -86,5 +86,11 @@ def test_a_seal_opens_in_just_one_way():
         assert confirmed == [village], f"{len(confirmed)} profiles fit the seal of {name}"
 
 
+def test_a_village_cannot_have_two_profiles_to_choose_from():
+    small, large = sealed("siaya", "v0"), sealed("siaya", "v0", households=900)
+    assert not is_confirmed({"siaya": [small, large]}, {"siaya": [large, small]})
+
+
 test_a_seal_opens_in_just_one_way()
 test_a_name_cannot_hide_a_second_profile()
+test_a_village_cannot_have_two_profiles_to_choose_from()
