@@ -91,6 +91,17 @@ def test_a_village_cannot_have_two_profiles_to_choose_from():
     assert not is_confirmed({"siaya": [small, large]}, {"siaya": [large, small]})
 
 
+def test_a_lottery_is_confirmed_only_if_each_village_is_in_it_once():
+    places = list(itertools.product(["siaya", "busia"], ["v0", "v1", "v2"], [100, 900]))
+    for entries in itertools.product(places, repeat=3):
+        villages = {"siaya": [], "busia": []}
+        for county, code, households in entries:
+            villages[county].append(sealed(county, code, households=households))
+        codes = sorted(code for _, code, _ in entries)
+        assert is_confirmed(villages, villages) == (codes == ["v0", "v1", "v2"]), entries
+
+
 test_a_seal_opens_in_just_one_way()
 test_a_name_cannot_hide_a_second_profile()
 test_a_village_cannot_have_two_profiles_to_choose_from()
+test_a_lottery_is_confirmed_only_if_each_village_is_in_it_once()
