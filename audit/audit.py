@@ -9,6 +9,7 @@ It shares no code with the service, and is written to be read and not to be fast
 import itertools
 import json
 import sys
+from collections import Counter
 from fractions import Fraction
 from hashlib import sha256
 from urllib.parse import quote
@@ -195,6 +196,10 @@ def check(published):
                 f"the {party}'s secret doesn't match its commitment")
     seed = hash_of(revealed["service_secret"] + revealed["coordinator_secret"])
     require(seed == revealed["seed"], "the seed doesn't come from the secrets")
+
+    listed = Counter(village["code"] for villages in published["villages"].values() for village in villages)
+    for code, times in listed.items():
+        require(times == 1, f"the village {code} is listed {times} times")
 
     for county in plan["counties"]:
         code = county["code"]
