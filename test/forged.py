@@ -1,5 +1,7 @@
 #!/usr/bin/env python3
 """Plays a dishonest service, which has to give out its seals first and learns the seed later."""
+import contextlib
+import io
 import itertools
 import random
 import sys
@@ -101,7 +103,16 @@ def test_a_lottery_is_confirmed_only_if_each_village_is_in_it_once():
         assert is_confirmed(villages, villages) == (codes == ["v0", "v1", "v2"]), entries
 
 
+def test_a_record_that_cannot_show_a_swap_gets_a_warning():
+    villages = {"siaya": [sealed("siaya", "v0")]}
+    for stage, is_in_time in [("open", False), ("awaiting_secret", True), ("closed", False)]:
+        with contextlib.redirect_stdout(io.StringIO()) as printed:
+            audit.compare_with_record(closed(villages), announced(stage, villages))
+        assert (printed.getvalue() == "") == is_in_time, stage
+
+
 test_a_seal_opens_in_just_one_way()
 test_a_name_cannot_hide_a_second_profile()
 test_a_village_cannot_have_two_profiles_to_choose_from()
 test_a_lottery_is_confirmed_only_if_each_village_is_in_it_once()
+test_a_record_that_cannot_show_a_swap_gets_a_warning()
