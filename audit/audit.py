@@ -187,6 +187,9 @@ def compare_with_record(published, record):
     else:
         require(seals(published) == seals(record), "the seals aren't the recorded ones")
 
+    if record["stage"] == "closed":
+        print("The record is from after closing, so it can't show a swap that was made at closing.")
+
 
 def check(published):
     require("revealed" in published, "the lottery hasn't closed yet")
