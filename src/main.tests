@@ -4,8 +4,8 @@ import tasks
 import server/access_test { Customer }
 import server/request_search
 import server/scenarios {
-  Reply, TestClient, anonymous, as_user, becomes_true, day, kill, move_clock, power_loss, start,
-  wait,
+  Reply, TestClient, anonymous, as_user, becomes_true, day, kill, move_clock, power_loss,
+  set_disk_fault, start, wait,
 }
 import ./draw { Inputs }
 import ./samples { sample_plan, village_at }
@@ -262,6 +262,37 @@ test "at the deadline, one closing wins, and a last profile is either refused or
 
     expect statuses[1..].sorted() == [200, 409]
     expect (statuses[0], await_outcome(siaya).int_at("villages.size")) is (201, 3) | (409, 2)
+  })
+}
+
+test "the seals that are listed with `awaiting_secret` are final, even if a save is slow" {
+  with_server(() => {
+    Opened { ann, lottery, siaya, .. } = open_lottery()
+    wait(sample_plan().deadline - Clock.now() - 100ms)
+    set_disk_fault(:slow(1s))
+    bodies = tasks.map_index(2, i => {
+      if i == 0 { return submit(ann, siaya, village_at(0)).body }
+      while anonymous().get(lottery).text_at("stage") == "open" { wait(50ms) }
+      anonymous().get("{siaya}/villages").body
+    })
+
+    expect bodies[0].contains("seal")
+    expect bodies[1] == anonymous().get("{siaya}/villages").body
+  })
+}
+
+test "a clock that's set back doesn't reopen a lottery that awaits its secret" {
+  with_server(() => {
+    Opened { ann, lottery, siaya, .. } = filled_lottery()
+    wait(day)
+    expect anonymous().get(lottery).text_at("stage") == "awaiting_secret"
+
+    power_loss()
+    move_clock(-12h)
+    start([])
+    expect anonymous().get(lottery).text_at("stage") == "awaiting_secret"
+    expect submit(ann, siaya, village_at(90)).text_at("error") == "not_open"
+    expect ann.delete("{siaya}/villages/v0").text_at("error") == "not_open"
   })
 }
 
