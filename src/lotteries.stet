@@ -26,6 +26,12 @@ pub data LotteryView is Json {
 }
 
 pub fn view_of(id: Str, lottery: Lottery, now: Moment) -> LotteryView {
+  // Auditors record the seals once a lottery isn't shown as open. So from then on it takes no
+  // profile, whatever time a change has read from the clock.
+  claim if result.stage is not :open {
+    every moment: Moment { not lottery.takes_profiles(moment) }
+  }
+
   LotteryView {
     id,
     stage: lottery.stage(now),

@@ -24,6 +24,10 @@ pub fn Lottery.stage(self, now: Moment) -> Stage {
   if now < @plan.deadline { :open } else { :awaiting_secret }
 }
 
+pub fn Lottery.takes_profiles(self, now: Moment) -> Bool {
+  not @seed.is_revealed() and now < @plan.deadline
+}
+
 // A secret that two lotteries shared would be public as soon as one of them closed.
 pub data LotteryIndexes { commitment: store.Index<Text> }
 
@@ -113,9 +117,7 @@ pub State is saved_state.Stored {
     proved require kept_roles
 
     only_while_open = envelopes.all_changes(before.envelopes, ((id, _, _), _, _) => {
-      lotteries.get(id) is some(lottery)
-        and not lottery.seed.is_revealed()
-        and tx.now < lottery.plan.deadline
+      lotteries.get(id) is some(lottery) and lottery.takes_profiles(tx.now)
     })
 
     kept_profiles =
