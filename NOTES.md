@@ -13,11 +13,12 @@
 3. The chosen schedule meets the balance limits and the wave capacities, or no draw is issued. A county has no draw only if no generated schedule meets them, and the reason given is true.
 4. The limits, the capacities and the seed are fixed before any profile comes in, and never change.
 5. Until closing, nobody is shown the seed, and only its own officer is shown a profile. Nobody else learns more of either than its hash. Closing waits for the deadline.
-6. Once the seed is revealed, no profile changes and no draw is repeated.
+6. Once a lottery is no longer shown as open, no profile changes, whatever the clock says. Once the seed is revealed, no draw is repeated.
 7. Anyone can redo the draw from what is published, and gets the same waves and chances. Each profile matches its seal, and each secret its commitment.
 
 ## Other rules
 - A plan can't be amended or canceled, and a coordinator's secret can't be used for two lotteries. A lottery whose secret is lost stays sealed.
+- A lottery is locked just after its deadline, by the server's clock, and only then shows `awaiting_secret`. That's final, even if the clock was ahead. Until the lock is saved it shows `open`, but refuses profiles and can be closed.
 - Any coordinator may manage any lottery, but closing needs its secret.
 - Anyone can make an account, which has no rights until it's appointed. Accounts aren't deleted, and an officer who loses a password makes a new one.
 - A dismissed officer's profiles stay in the lottery. The county's other officers may then replace or withdraw them, but not read them.

@@ -80,7 +80,8 @@ These stop at the distance formula, the dice, and which wave a group is dealt to
 **Every route and job** (src/state.stet). Each of these is also checked on every save.
 - Only a coordinator announces, appoints, dismisses and closes.
 - A plan and a seed never change. A seed is revealed once, no earlier than the deadline, by the secret that was committed to.
-- No profile changes after the deadline or the reveal, and no outcome is replaced or removed.
+- No profile changes once the server's clock reaches the deadline. Nor does one, whatever the clock says, once the lottery is no longer shown as `open`.
+- No outcome is replaced or removed.
 - Only a county's officers change its profiles, and never those of a colleague who still serves.
 - A profile is saved with its own seal, in one of the plan's counties.
 

@@ -1,7 +1,9 @@
-// The routes that announce a lottery, show it and close it.
+// The routes that announce a lottery, show it and close it, and the step that locks it.
 import error
 import json { Json }
 import server/http { Anyone, Created, Reply, Request, Response, Staff }
+import server/jobs
+import server/saved_state { Tx }
 import server/verbs { Verbs }
 import ./paging { Listing, PageWanted }
 import ./plan { Plan }
@@ -14,6 +16,9 @@ pub fn add_routes(edit router: http.Router<Text>) {
   router.read("GET /lotteries", list)
   router.read("GET /lotteries/:id", show)
   router.write("POST /lotteries/:id/close", close)
+  router.background(() => {
+    jobs.when_due(database, state => state.lotteries.times(it => it.locks), lock)
+  })
 }
 
 pub data LotteryView is Json {
@@ -25,7 +30,7 @@ pub data LotteryView is Json {
   revealed: Revealed?,
 }
 
-pub fn view_of(id: Str, lottery: Lottery, now: Moment) -> LotteryView {
+pub fn view_of(id: Str, lottery: Lottery) -> LotteryView {
   // Auditors record the seals once a lottery isn't shown as open. So from then on it takes no
   // profile, whatever time a change has read from the clock.
   claim if result.stage is not :open {
@@ -34,7 +39,7 @@ pub fn view_of(id: Str, lottery: Lottery, now: Moment) -> LotteryView {
 
   LotteryView {
     id,
-    stage: lottery.stage(now),
+    stage: lottery.stage(),
     plan: lottery.plan,
     coordinator_commitment: lottery.seed.coordinator_commitment,
     service_commitment: lottery.seed.service_commitment(),
@@ -54,21 +59,30 @@ fn announce(coordinator: Staff<Text>, request: Request, new: Announcement) -> Re
     }
 
     state.lotteries.insert(id, lottery)
-    Created(view_of(id, lottery, tx.now)).respond()
+    Created(view_of(id, lottery)).respond()
   })
 }
 
 fn list(_: Anyone, request: Request, wanted: PageWanted) -> Listing<LotteryView> {
-  now = Clock.now()
   database.read(request, state => {
-    page = state.lotteries.all()
-      .page(wanted.from, wanted.limit, (id, lottery) => view_of(id, lottery, now))
+    page =
+      state.lotteries.all().page(wanted.from, wanted.limit, (id, lottery) => view_of(id, lottery))
     Listing { items: page.items, next: page.next }
   })
 }
 
 fn show(_: Anyone, id: Str) -> LotteryView {
-  view_of(id, error.found(database.state().lotteries.get(id)), Clock.now())
+  view_of(id, error.found(database.state().lotteries.get(id)))
+}
+
+fn lock(edit state: State, edit tx: Tx, id: Str) {
+  tx.allow_when_full()
+  var lottery = state.lotteries.get(id) else panic("a row that's due is there")
+
+  // If the clock has just been set back, nothing is saved, and the step is tried again.
+  if tx.now < lottery.plan.deadline { return }
+  lottery.is_locked = true
+  state.lotteries.put(id, lottery)
 }
 
 data Closing is Json { coordinator_secret: Text }
@@ -77,7 +91,7 @@ fn close(coordinator: Staff<Text>, request: Request, id: Str, closing: Closing) 
   database.write(request, coordinator, (state, tx) => {
     lottery = reveal_seed(edit state, id, closing.coordinator_secret, tx.now)
     results.queue_draws(edit tx, id, lottery.plan)
-    http.json_of(200, view_of(id, lottery, tx.now))
+    http.json_of(200, view_of(id, lottery))
   })
 }
 
@@ -99,10 +113,12 @@ pub inline fn reveal_seed(
   }
 
   var lottery = error.found(state.lotteries.get(id))
-  match lottery.stage(now) {
-    :open => fail error.conflict("The deadline hasn't come yet.", code: "too_early")
-    :closed => fail error.conflict("The seed is already revealed.", code: "already_closed")
-    :awaiting_secret => {}
+  if lottery.seed.is_revealed() {
+    fail error.conflict("The seed is already revealed.", code: "already_closed")
+  }
+
+  if now < lottery.plan.deadline {
+    fail error.conflict("The deadline hasn't come yet.", code: "too_early")
   }
 
   if not lottery.seed.reveal_with(coordinator_secret) {

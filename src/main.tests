@@ -296,6 +296,16 @@ test "a clock that's set back doesn't reopen a lottery that awaits its secret" {
   })
 }
 
+test "a lottery is locked even if the server was down at its deadline" {
+  with_server(() => {
+    lottery = announce(log_in_coordinator())
+    kill()
+    wait(day)
+    start([])
+    expect becomes_true(1s, () => anonymous().get(lottery).text_at("stage") == "awaiting_secret")
+  })
+}
+
 test "whatever fails during closing, the draw is the one that the announced seed gives" {
   set_time_limit(5m)
   with_server(() => {

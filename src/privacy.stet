@@ -134,11 +134,11 @@ pub fn refused_closing_tells_nothing(
   })
 }
 
-pub fn lotteries_tell_only_the_hash(id: Str, lottery: Lottery, now: Moment, other: Str) -> Bool {
+pub fn lotteries_tell_only_the_hash(id: Str, lottery: Lottery, other: Str) -> Bool {
   claim result
 
   if lottery.seed.is_revealed() { return true }
-  var expected = lotteries.view_of(id, lottery, now)
+  var expected = lotteries.view_of(id, lottery)
   expected.service_commitment = hash_of(other)
-  lotteries.view_of(id, with_secret(lottery, other), now) == expected
+  lotteries.view_of(id, with_secret(lottery, other)) == expected
 }

@@ -83,6 +83,7 @@ spec fn may_change(state: State, key: VillageKey, officer: Text, now: Moment) ->
   lottery = state.lotteries.row(id) else return false
   author = state.envelopes.row(key)?.contents.owner else officer
   now < lottery.plan.deadline
+    and not lottery.is_locked
     and not lottery.seed.is_revealed()
     and lottery.plan.counties.any(it => it.code == county)
     and state.officers.row((id, county, officer)) is not none
@@ -141,7 +142,7 @@ pub inline fn remove_profile(edit state: State, key: VillageKey, officer: Str, n
 }
 
 fn require_open(state: State, id: Str, now: Moment) {
-  if not state.is_open(id, now) {
+  if not state.takes_profiles(id, now) {
     fail error.conflict("Profiles can't change after the deadline.", code: "not_open")
   }
 }

@@ -13,27 +13,30 @@ import ./village { Profile, Village }
 
 pub const coordinator_role = 1
 
-pub data Lottery { plan: Plan, seed: Seed }
+// It's locked by a change at its deadline, which is saved after every profile that was in time.
+pub data Lottery { plan: Plan, seed: Seed, is_locked: Bool = false }
 pub type Stage = open | awaiting_secret | closed
 
-// The seed is looked at first, so that setting the clock back can't reopen a closed lottery.
-pub fn Lottery.stage(self, now: Moment) -> Stage {
+// This doesn't go by the clock, which can be set back, or pass the deadline while a profile is
+// still on its way to the disk.
+pub fn Lottery.stage(self) -> Stage {
   claim (result is :closed) == @seed.is_revealed()
 
   if @seed.is_revealed() { return :closed }
-  if now < @plan.deadline { :open } else { :awaiting_secret }
+  if @is_locked { :awaiting_secret } else { :open }
 }
 
 pub fn Lottery.takes_profiles(self, now: Moment) -> Bool {
-  not @seed.is_revealed() and now < @plan.deadline
+  not @is_locked and not @seed.is_revealed() and now < @plan.deadline
 }
 
 // A secret that two lotteries shared would be public as soon as one of them closed.
-pub data LotteryIndexes { commitment: store.Index<Text> }
+pub data LotteryIndexes { commitment: store.Index<Text>, locks: store.Due }
 
 pub LotteryIndexes is store.Indexes<Text, Lottery> {
   fn add_keys(edit self, _id: Text, lottery: Lottery) {
     @commitment.add_unique(lottery.seed.coordinator_commitment)
+    if lottery.stage() is :open { @locks.add(lottery.plan.deadline) }
   }
 }
 
@@ -68,8 +71,8 @@ pub fn State.lottery_with_county(self, id: Str, county: Str) -> Lottery? {
   if lottery.plan.county(county) is none { none } else { lottery }
 }
 
-pub fn State.is_open(self, id: Str, now: Moment) -> Bool {
-  @lotteries.get(id) is some(lottery) and lottery.stage(now) is :open
+pub fn State.takes_profiles(self, id: Str, now: Moment) -> Bool {
+  @lotteries.get(id) is some(lottery) and lottery.takes_profiles(now)
 }
 
 pub fn State.is_officer(self, id: Str, county: Str, member_id: Str) -> Bool {
@@ -108,11 +111,26 @@ pub State is saved_state.Stored {
     kept_deadline = tx.keeps_rule("a seed stays hidden until the deadline", waits_for_deadline)
     proved require kept_deadline
 
-    is_untouched = lotteries.all_changes(before.lotteries, (_, _, _) => false)
-      and officers.all_changes(before.officers, (_, _, _) => false)
+    locks_are_final = lotteries.all_changes(before.lotteries, (_, earlier, later) => {
+      lottery = later else return true
+      if earlier?.is_locked == true {
+        lottery.is_locked
+      } else {
+        not lottery.is_locked or tx.now >= lottery.plan.deadline
+      }
+    })
+
+    kept_locks = tx.keeps_rule("a lottery is locked from its deadline, for good", locks_are_final)
+    proved require kept_locks
+
+    only_locks = lotteries.all_changes(before.lotteries, (_, earlier, later) => {
+      earlier is some(was) and later == Lottery { ..was, is_locked: true }
+    })
+
+    same_officers = officers.all_changes(before.officers, (_, _, _) => false)
     kept_roles = tx.keeps_rule(
       "only a coordinator runs a lottery",
-      tx.role >= coordinator_role or is_untouched,
+      tx.role >= coordinator_role or (only_locks and same_officers),
     )
     proved require kept_roles
 

@@ -64,6 +64,26 @@ test "a seed is hidden when it's announced, and until the deadline" {
   expect not is_allowed(State {}, state => state = closed(announced()), at: deadline)
 }
 
+fn State.lock(edit self) { @edit_lottery(lottery => lottery.is_locked = true) }
+
+fn locked(take state: State) -> State {
+  state.lock()
+  state
+}
+
+test "a lottery is locked from its deadline, for good, and that needs no coordinator" {
+  deadline = sample_plan().deadline
+  expect is_allowed(announced(), state => state.lock(), at: deadline, role: 0)
+  expect not is_allowed(announced(), state => state.lock(), at: deadline - 1ms)
+  expect not is_allowed(locked(announced()), state => state = announced(), at: deadline)
+  expect not is_allowed(
+    announced(),
+    state => state = closed(locked(announced())),
+    at: deadline,
+    role: 0,
+  )
+}
+
 fn State.appoint(edit self, name: Str) { @officers.put(("lake", "siaya", name), Officer { name }) }
 
 test "only a coordinator announces, appoints and closes" {
@@ -104,10 +124,11 @@ fn State.take_step(edit self, step: Step) {
   }
 }
 
-test "profiles are fixed at the deadline, and after the reveal whatever the clock says" {
+test "profiles are fixed at the deadline, and after the lock or the reveal whatever the clock says" {
   (step, deadline) = (each(Step.all), sample_plan().deadline)
   expect is_allowed(submitted(), state => state.take_step(step), at: deadline - 1ms)
   expect not is_allowed(submitted(), state => state.take_step(step), at: deadline)
+  expect not is_allowed(locked(submitted()), state => state.take_step(step), at: deadline - 1ms)
   expect not is_allowed(closed(submitted()), state => state.take_step(step), at: deadline - 1ms)
 }
 
