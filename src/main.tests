@@ -106,6 +106,18 @@ test "a coordinator appoints and dismisses a county's officers" {
   })
 }
 
+fn join_as(name: Str) -> Reply {
+  anonymous()
+    .post("/join", json.object().put("name", name).put("password", "a long phrase").finish())
+}
+
+test "an email address is refused as a name, since its account could never be appointed" {
+  with_server(() => {
+    expect join_as("otieno@example.org").status() == 400
+    expect join_as("otieno").status() == 200
+  })
+}
+
 test "a profile can be corrected until the deadline, and is sealed until closing" {
   with_server(() => {
     Opened { coordinator, ann, lottery, siaya } = open_lottery()
