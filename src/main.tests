@@ -118,6 +118,26 @@ test "an email address is refused as a name, since its account could never be ap
   })
 }
 
+test "whoever can sign up can be appointed and dismissed by that name" {
+  with_server(() => {
+    coordinator = log_in_coordinator()
+    roster = "{announce(coordinator)}/counties/siaya/officers"
+    for mark in " !\"#$%&'()*+,-./0:;<=>?@A[\\]^_`\{|\}~ũ＠".chars {
+      for name in ["{mark}", "{mark}b", "c{mark}", "d{mark}e", "f{mark}example.org"] {
+        status = join_as(name).status()
+        if status == 400 {
+          expect mark is '/' | '@' or name != name.trim() or name == "."
+          continue
+        }
+
+        officer = "{roster}/{name.percent_encode()}"
+        expect (name, status, coordinator.put(officer, "").status()) == (name, 200, 204)
+        expect coordinator.delete(officer).status() == 204
+      }
+    }
+  })
+}
+
 test "a profile can be corrected until the deadline, and is sealed until closing" {
   with_server(() => {
     Opened { coordinator, ann, lottery, siaya } = open_lottery()
