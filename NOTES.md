@@ -20,7 +20,7 @@
 - A plan can't be amended or canceled, and a coordinator's secret can't be used for two lotteries. A lottery whose secret is lost stays sealed.
 - A lottery is locked just after its deadline, by the server's clock, and only then shows `awaiting_secret`. That's final, even if the clock was ahead. Until the lock is saved it shows `open`, but refuses profiles and can be closed.
 - Any coordinator may manage any lottery, but closing needs its secret.
-- Anyone can make an account, which has no rights until it's appointed. Accounts aren't deleted, and an officer who loses a password makes a new one.
+- Anyone can make an account, which has no rights until it's appointed. Its name can't look like an email address, since nothing here could confirm one. Accounts aren't deleted, and an officer who loses a password makes a new one.
 - A dismissed officer's profiles stay in the lottery. The county's other officers may then replace or withdraw them, but not read them.
 - A village is accepted even if the county's capacities are used up, so that early submission gives no advantage. If there are still too many at closing, the county has no draw.
 - A code is 1 to 64 lower-case letters, digits or hyphens.

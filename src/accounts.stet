@@ -1,4 +1,5 @@
 // Signing up, and logging in and out. An account can do nothing until it's given a job.
+import error
 import server/http { Anyone, NoLimit, Request, Response, SignedIn }
 import server/members
 import server/verbs { Verbs }
@@ -16,7 +17,14 @@ pub fn add_routes(edit router: http.Router<Text>) {
 
 // server/members limits these two itself.
 fn join(_: Anyone<NoLimit>, request: Request) -> Response {
-  members.sign_up_by_name(request, database)
+  members.sign_up_and_log_in(request, members.login_in(request, "name"), database, (_, member) => {
+    // No mail is sent to confirm an address, so its member could never be found and appointed.
+    if member.unconfirmed {
+      fail error.bad_request("Choose a name without an @.", code: "bad_name")
+    }
+
+    member.to_member().to_response()
+  })
 }
 
 fn log_in(_: Anyone<NoLimit>, request: Request) -> Response {

@@ -114,6 +114,10 @@ fn join_as(name: Str) -> Reply {
 test "an email address is refused as a name, since its account could never be appointed" {
   with_server(() => {
     expect join_as("otieno@example.org").status() == 400
+    expect anonymous()
+        .post("/login", "name=otieno@example.org&password=a+long+phrase", :form)
+        .status()
+      == 401
     expect join_as("otieno").status() == 200
   })
 }
