@@ -11,6 +11,7 @@ data Load { villages: Size = 0, households: Size = 0 }
 pub type Groups { pub readonly leader_of: List<Size>, leaders: List<Size>, loads: List<Load> }
   claim @loads.size == @leader_of.size
   claim every leader in @leaders { @leader_of.get(leader) == leader }
+  claim every leader in @leader_of { @leaders.has(leader) }
   claim every i, load in @loads { load.villages == @leader_of.count_of(i) }
   claim members_of(@leaders, @leader_of) == @leader_of.size
 
@@ -69,6 +70,11 @@ pub fn Groups.deal(self, capacities: Capacities, label: Str) -> List<Size>? {
 
   claim if has_spare_room(@leader_of, capacities) { result is not none }
 
+  // No wave is dealt more than it can hold, so the draw discards none of these for lack of room.
+  claim if result is some(schedule) {
+    every wave, capacity in capacities { schedule.count_of(wave) <= capacity }
+  }
+
   var dice = Dice(label), order = copy @leaders
   dice.shuffle(edit order)
 
@@ -77,22 +83,51 @@ pub fn Groups.deal(self, capacities: Capacities, label: Str) -> List<Size>? {
   dice.shuffle(edit waves)
 
   var dealt = List.filled(capacities.size, Load {}), wave_of = List<Size>.filled(@loads.size, 0)
+  prove every w in 0..dealt.size { placed_in(w, @leader_of, order[..0], wave_of) == 0 } by {
+    none_are_placed(w, @leader_of, order[..0], wave_of)
+  }
+
   for done, leader in order {
     invariant dealt.sum(load => load.villages) + members_of(order[done..], @leader_of)
       == @leader_of.size
+    invariant every w, load in dealt {
+      placed_in(w, @leader_of, order[..done], wave_of) <= load.villages <= capacities[w]
+    }
 
     group = @loads[leader]
     proof full_waves_spare_little(dealt, capacities, group.villages)
     wave = try lightest_with_room(waves, dealt, capacities, group)
+    spec earlier = wave_of
     wave_of[leader] = wave
+    prove every w in 0..dealt.size {
+      placed_in(w, @leader_of, order[..done + 1], wave_of)
+        <= placed_in(w, @leader_of, order[..done], earlier)
+          + if w == wave { group.villages } else { 0 }
+    } by {
+      placing_adds_one_group(w, @leader_of, order, done, earlier, wave_of)
+    }
+
     dealt[wave].villages += group.villages
     dealt[wave].households += group.households
   }
 
-  @leader_of.map(leader => wave_of[leader])
+  schedule = @leader_of.map(leader => wave_of[leader])
+  prove every w in 0..dealt.size {
+    schedule.count_of(w) == placed_in(w, @leader_of, order, wave_of)
+  } by {
+    all_are_placed(w, @leader_of, order, wave_of, schedule)
+  }
+
+  schedule
 }
 
 fn lightest_with_room(waves: [Size], dealt: [Load], capacities: Capacities, group: Load) -> Size? {
+  claim if result is some(wave) {
+    wave < dealt.size
+      and wave < capacities.size
+      and dealt[wave].villages + group.villages <= capacities[wave]
+  }
+
   claim if result is none {
     every wave in waves {
       wave < dealt.size
