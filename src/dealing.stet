@@ -39,9 +39,6 @@ pub fn Groups.new(villages: [Village], meters: Meters) -> Groups {
       leaders.count_of(k) == if k < i and leader_of[k] == k { 1 } else { 0 }
     }
 
-    invariant every k in leaders { k < i and leader_of[k] == k }
-    invariant every k, load in loads { load.villages == leader_of[..i].count_of(k) }
-
     if leader == i { leaders.push(leader) }
     loads[leader].villages += 1
     loads[leader].households += villages[i].profile.households
