@@ -6,6 +6,11 @@
 - **Should neighbors across a county line start together?** Here they needn't, since schedules are made within a county.
 - **What is a wave's size?** Here balance counts its households, and capacity counts its villages.
 - **May profiles be public after closing?** Here they are, with their coordinates, since nobody could check the draw without them. They hold only village totals, and don't name the officer.
+- **Should closing leave auditors time to record the seals?** Here a coordinator may close at the very deadline, and then nobody has a record that could show a swap. The audit warns of that, but still passes. The plan could fix a wait, such as a day.
+- **Should large groups be dealt first?** Here all groups are shuffled alike, so few schedules are kept when groups nearly fill a wave. With 12 waves of 12 equal villages, and 12 groups of 10, about 5 in 10,000 meet a `size_gap` of 10, and spare capacity doesn't help. So 1,000 schedules give no draw more often than not. Dealing by size would mend that, but changes the published method.
+- **Should anyone check profiles before they're final?** Here nobody does. One officer can leave a county with no draw, by adding villages beyond its capacity just before the deadline. A village that's entered under two codes counts twice, and can land in two waves if that's in two counties.
+- **May a coordinator override an officer?** Here they can dismiss one, appoint themselves and replace a profile before the deadline. The public sees only a new seal. And a coordinator can't be removed.
+- **Must "sealed" hold against the server's operator?** Here it doesn't, since profiles and the service's secret are on its disk unencrypted. Any coordinator's secret is accepted, even an empty one, and an operator who can guess it can foresee the draw.
 
 ## Rules that always hold
 1. In a county that has a draw, every village lands in exactly one wave.

@@ -44,7 +44,7 @@ curl -s $lottery/counties/siaya/draw | jq -c '.villages[]'
 audit/audit.py check $lottery tmp/record.json
 ```
 
-A county that can't meet its plan gets no draw, for good. So ask for many schedules, and leave some spare capacity. With (waves − 1) × (villages in the largest group − 1) spare places, every group finds room in every schedule.
+A county that can't meet its plan gets no draw, for good. So ask for many schedules, and leave some spare capacity. With (waves − 1) × (villages in the largest group − 1) spare places, every group finds room in every schedule. The waves still have to balance, which is rare if groups nearly fill them.
 
 ## Routes
 `COUNTY` stands for `/lotteries/:id/counties/:county`. A list takes `?limit=` and `?from=`, and returns `items`, with a `next` cursor if there are more.
@@ -104,8 +104,11 @@ The proofs trust the server library's sign-in and storage. Those about a reply o
 - The distance that "nearby" rests on is within half a percent of the true one.
 - The dice, the dealing, the seals and the hashes follow [the method](audit/METHOD.md): the audit, which shares no code with the service, gets the same answers. Villages go first as often as their chances say.
 - Handlers pass on the real caller and request, and closing starts every county's draw. It survives races, crashes and disk faults.
+- A lottery moves to `awaiting_secret` at its deadline, or at the next start, and by then its last profile is saved.
+- Whoever can sign up can be appointed.
+- With a record from `awaiting_secret`, the audit notices a changed plan, profile or draw, a seal that could stand for two profiles, and a village that's listed twice.
 - No route gives away a profile, a salt or the service's secret before closing. Two servers that differ only in those are sent the same reads and writes on every route, and their replies are compared, apart from ids, cursors, dates and the public hashes.
 - Generated requests break no rule and get no 500, in lotteries that are open, ready to close and closed.
 
 ### Not covered
-Profiles aren't encrypted on the server's disk, so its operator could read them, and could foresee the draw if the coordinator shared their secret. Nothing checks what a reply's timing gives away, that a profile is truthful, or that one village wasn't entered under two codes.
+Profiles aren't encrypted on the server's disk, so its operator could read them, and could foresee the draw if the coordinator's secret is shared or can be guessed. An audit without a record from `awaiting_secret` can't show that no profile was swapped. Nothing checks what a reply's timing gives away, that a profile is truthful, or that one village wasn't entered under two codes.
