@@ -135,11 +135,13 @@ pub State is saved_state.Stored {
     proved require kept_roles
 
     only_while_open = envelopes.all_changes(before.envelopes, ((id, _, _), _, _) => {
-      lotteries.get(id) is some(lottery) and lottery.takes_profiles(tx.now)
+      lotteries.get(id) is some(lottery)
+        and lottery.stage() is :open
+        and tx.now < lottery.plan.deadline
     })
 
     kept_profiles =
-      tx.keeps_rule("no profile changes after the deadline or the reveal", only_while_open)
+      tx.keeps_rule("profiles change only in time, and while shown as open", only_while_open)
     proved require kept_profiles
 
     by_officers = envelopes.all_changes(before.envelopes, ((id, county, _), earlier, later) => {
