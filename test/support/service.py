@@ -11,10 +11,13 @@ PASSWORD = "a long phrase"
 
 
 class Service:
+    def __init__(self, officer_name="ann"):
+        self.officer_name = officer_name
+
     def __enter__(self):
         self.start()
         self.coordinator = self.call("POST", "/login", {"name": "wanjiru", "password": PASSWORD})["token"]
-        self.officer = self.call("POST", "/join", {"name": "ann", "password": PASSWORD})["token"]
+        self.officer = self.call("POST", "/join", {"name": self.officer_name, "password": PASSWORD})["token"]
         return self
 
     def __exit__(self, *_):
@@ -51,7 +54,7 @@ class Service:
         }
         path = "/lotteries/" + self.call("POST", "/lotteries", announcement, self.coordinator)["id"]
         for county, profiles in profiles_by_county.items():
-            self.call("PUT", f"{path}/counties/{county}/officers/ann", token=self.coordinator)
+            self.call("PUT", f"{path}/counties/{county}/officers/{self.officer_name}", token=self.coordinator)
             for number, profile in enumerate(profiles):
                 self.call("PUT", f"{path}/counties/{county}/villages/{county}-{number}", profile, self.officer)
         return path
