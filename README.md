@@ -79,6 +79,7 @@ These stop at the distance formula, the dice, and which wave a group is dealt to
 
 **Every route and job** (src/state.stet). Each of these is also checked on every save.
 - Only a coordinator announces, appoints, dismisses and closes.
+- No lottery is announced with an empty secret.
 - A plan and a seed never change. A seed is revealed once, no earlier than the deadline, by the secret that was committed to.
 - No profile changes once the server's clock reaches the deadline. Nor does one, whatever the clock says, once the lottery is no longer shown as `open`.
 - No outcome is replaced or removed.
@@ -111,4 +112,4 @@ The proofs trust the server library's sign-in and storage. Those about a reply o
 - Generated requests break no rule and get no 500, in lotteries that are open, ready to close and closed.
 
 ### Not covered
-Profiles aren't encrypted on the server's disk, so its operator could read them, and could foresee the draw if the coordinator's secret is shared or can be guessed. An audit without a record from `awaiting_secret` can't show that no profile was swapped. Nothing checks what a reply's timing gives away, that a profile is truthful, or that one village wasn't entered under two codes.
+Profiles aren't encrypted on the server's disk, so its operator could read them, and could foresee the draw if the coordinator's secret is shared or can be guessed. An empty secret is refused at announcement, but no other weak secret can be detected. An audit without a record from `awaiting_secret` can't show that no profile was swapped. Nothing checks what a reply's timing gives away, that a profile is truthful, or that one village wasn't entered under two codes.

@@ -8,7 +8,7 @@ import server/verbs { Verbs }
 import ./paging { Listing, PageWanted }
 import ./plan { Plan }
 import ./results
-import ./seed { Hash, Revealed, Seed, hash_of, new_secret }
+import ./seed { Hash, Revealed, Seed, commits_to_empty_secret, hash_of, new_secret }
 import ./state { Lottery, Stage, State, database }
 
 pub fn add_routes(edit router: http.Router<Text>) {
@@ -52,6 +52,10 @@ data Announcement is Json { plan: Plan, coordinator_commitment: Hash }
 fn announce(coordinator: Staff<Text>, request: Request, new: Announcement) -> Response {
   database.write(request, coordinator, (state, tx) => {
     error.check(tx.now < new.plan.deadline, "The deadline has to be in the future.")
+    if commits_to_empty_secret(new.coordinator_commitment) {
+      fail error.bad_request("The coordinator's secret is empty.", code: "empty_secret")
+    }
+
     id = tx.new_id()
     lottery = Lottery { plan: new.plan, seed: Seed(new.coordinator_commitment, new_secret()) }
     if state.lotteries.has_conflict(id, lottery) {

@@ -62,6 +62,16 @@ test "every lottery is listed in public, and needs a secret of its own" {
   })
 }
 
+test "a commitment to an empty secret is refused" {
+  with_server(() => {
+    body = announcement("")
+    expect body.contains("e3b0c44298fc1c149afbf4c8996fb92427ae41e4649b934ca495991b7852b855")
+    refusal = log_in_coordinator().post("/lotteries", body)
+    expect refusal.status() == 400 and refusal.contains("secret is empty")
+    expect anonymous().get("/lotteries").int_at("items.size") == 0
+  })
+}
+
 test "the seed is revealed once, after the deadline, by a coordinator who has the secret" {
   with_server(() => {
     coordinator = log_in_coordinator()

@@ -14,6 +14,9 @@ fn is_hash(text: Str) -> Bool {
 
 pub fn hash_of(text: Str) -> Hash { codec.hex(sha256.sha256(text)) }
 
+// An unset shell variable gives this commitment.
+pub fn commits_to_empty_secret(commitment: Hash) -> Bool { commitment == hash_of("") }
+
 pub fn new_secret() -> Text { codec.hex(Random.bytes(32)) }
 
 pub type Seed {

@@ -8,7 +8,7 @@ import ./draw { Inputs, Outcome }
 import ./envelope { Envelope, VillageKey }
 import ./finished { Finished }
 import ./plan { Plan, max_villages_per_county }
-import ./seed { Seed }
+import ./seed { Seed, commits_to_empty_secret }
 import ./village { Profile, Village }
 
 pub const coordinator_role = 1
@@ -102,6 +102,14 @@ pub State is saved_state.Stored {
 
     kept_seeds = tx.keeps_rule("a seed is never replaced, and is revealed once", seeds_are_fixed)
     proved require kept_seeds
+
+    has_secret = lotteries.all_changes(before.lotteries, (_, earlier, later) => {
+      lottery = later else return true
+      earlier is not none or not commits_to_empty_secret(lottery.seed.coordinator_commitment)
+    })
+
+    kept_secrets = tx.keeps_rule("a new lottery's secret isn't empty", has_secret)
+    proved require kept_secrets
 
     waits_for_deadline = lotteries.all_changes(before.lotteries, (_, earlier, later) => {
       lottery = later else return true

@@ -40,6 +40,17 @@ test "a plan is never changed or removed" {
   })
 }
 
+test "a lottery can't be announced with an empty secret, but one that has it can close" {
+  var stored = announced()
+  stored.edit_lottery(lottery => lottery.seed = Seed(seed.hash_of(""), "tails"))
+  expect not is_allowed(State {}, state => state = copy stored)
+  expect is_allowed(
+    stored,
+    state => state.edit_lottery(lottery => { expect lottery.seed.reveal_with("") }),
+    at: sample_plan().deadline,
+  )
+}
+
 fn State.close(edit self) {
   @edit_lottery(lottery => { expect lottery.seed.reveal_with("heads") })
 }
