@@ -5,6 +5,9 @@ import ./dice { Dice }
 import ./plan { Capacities, Capacity, Meters }
 import ./village { Village, are_leaders, find_leaders }
 
+// A version of audit/METHOD.md. They differ only in the order in which groups are dealt.
+pub type Method = Int where 1 <= it <= 2
+
 data Load { villages: Size = 0, households: Size = 0 }
 
 // A group goes by its leader's position. The other positions in `loads` are unused.
@@ -51,10 +54,10 @@ pub fn Groups.new(villages: [Village], meters: Meters) -> Groups {
 // Returns each village's wave in the schedule for `label`, or none if a group was left with no
 // room.
 //
-// The groups are shuffled, and each goes to the wave that has the fewest households so far, of
-// those with room for it. A uniform choice of wave would seldom give similar sizes, and a failed
-// draw can't be tried again.
-pub fn Groups.deal(self, capacities: Capacities, label: Str) -> List<Size>? {
+// Each group in turn goes to the wave that has the fewest households so far, of those with room
+// for it. A uniform choice of wave would seldom give similar sizes, and a failed draw can't be
+// tried again.
+pub fn Groups.deal(self, method: Method, capacities: Capacities, label: Str) -> List<Size>? {
   claim if result is some(schedule) {
     schedule.size == @leader_of.size
       and every wave in schedule { wave < capacities.size }
@@ -74,6 +77,7 @@ pub fn Groups.deal(self, capacities: Capacities, label: Str) -> List<Size>? {
 
   var dice = Dice(label), order = copy @leaders
   dice.shuffle(edit order)
+  @arrange(edit order, method, capacities)
 
   // Ties are broken in a shuffled order, so that being the first wave makes no difference.
   var waves = List<Size>.filled_by(capacities.size, wave => wave)
@@ -116,6 +120,14 @@ pub fn Groups.deal(self, capacities: Capacities, label: Str) -> List<Size>? {
   }
 
   schedule
+}
+
+// Puts the shuffled leaders in the order in which their groups are dealt.
+fn Groups.arrange(self, edit order: [Size], method: Method, capacities: Capacities) {
+  // Where capacities differ, large groups would fill a small first wave and shut lone villages out.
+  if method == 2 and capacities.all(capacity => capacity == capacities[0]) {
+    order.sort_by_int(leader => -@loads[leader].villages)
+  }
 }
 
 fn lightest_with_room(waves: [Size], dealt: [Load], capacities: Capacities, group: Load) -> Size? {

@@ -1,12 +1,12 @@
-// One county's draw, which depends on nothing but the plan, the profiles and the seed.
+// One county's draw, which depends on nothing but the plan, the method, the profiles and the seed.
 import ./balance { Totals, describes, meets_plan }
-import ./dealing { Groups }
+import ./dealing { Groups, Method }
 import ./dice { first_roll }
 import ./plan { Code, County, Plan }
 import ./village { Village, are_leaders, keeps_neighbors_together, splits_neighbors }
 
 // `villages` is in the order of their codes.
-pub data Inputs { plan: Plan, county: County, villages: List<Village>, seed: Text }
+pub data Inputs { plan: Plan, method: Method, county: County, villages: List<Village>, seed: Text }
 
 pub data Placement {
   code: Code,
@@ -167,7 +167,7 @@ data Candidate { schedule: List<Size>, waves: List<Totals> }
 // Generates the schedule with this number, and returns it if it's one to keep.
 fn Inputs.try_schedule(self, groups: Groups, number: Size) -> Candidate? {
   // No schedule that meets the plan is discarded.
-  claim match groups.deal(@county.capacities, "{@seed}/{@county.code}/{number}") {
+  claim match groups.deal(@method, @county.capacities, "{@seed}/{@county.code}/{number}") {
     none => result is none
     some(schedule) => {
       waves = balance.add_up(@villages, schedule, @county.capacities.size)
@@ -179,7 +179,7 @@ fn Inputs.try_schedule(self, groups: Groups, number: Size) -> Candidate? {
     }
   }
 
-  schedule = try groups.deal(@county.capacities, "{@seed}/{@county.code}/{number}")
+  schedule = try groups.deal(@method, @county.capacities, "{@seed}/{@county.code}/{number}")
   waves = balance.add_up(@villages, schedule, @county.capacities.size)
   if not balance.is_acceptable(waves, @county.capacities, @plan.limits) { return none }
   Candidate { schedule, waves }

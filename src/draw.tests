@@ -1,14 +1,16 @@
 import ./plan { Capacities, Limits }
 import ./samples { no_limits, sample_plan, village_at }
+import ./seed { hash_of }
 
 fn outcome_of(
   villages: [Village],
   capacities: Capacities,
   limits: Limits,
   seed: Str = "seed",
+  method: Method = 2,
 ) -> Outcome {
   (plan, county) = (Plan { ..sample_plan(), limits }, County { code: "siaya", capacities })
-  Inputs { plan, county, villages, seed }.draw_county()
+  Inputs { plan, method, county, villages, seed }.draw_county()
 }
 
 fn Outcome.issued(self) -> Draw {
@@ -19,7 +21,7 @@ fn Outcome.issued(self) -> Draw {
 test "the poor villages are spread over the waves" {
   villages = [village_at(0, poor: 90), village_at(10, poor: 90), village_at(20), village_at(30)]
   limits = Limits { ..no_limits, poverty_gap: 5 }
-  draw = outcome_of(villages, [2, 2], limits, "{each(0..20)}").issued()
+  draw = outcome_of(villages, [2, 2], limits, "{each(0..20)}", each(1, 2)).issued()
   expect draw.placements[0].wave != draw.placements[1].wave
   expect draw.kept < sample_plan().schedules
   expect draw.placements[0].times_first + draw.placements[1].times_first == draw.kept
@@ -67,10 +69,11 @@ type WaveCount = Int where 1 <= it <= 5
 test "with room, no limits and a group for each wave, there's always a draw" (
   spots: List<(Step, u8)>,
   wave_count: WaveCount,
+  method: Method,
 ) {
   villages = spots.map(((step, size)) => village_at(step, Int(size) + 1, size))
   group_count = Set.of(village.find_leaders(villages, sample_plan().nearby_meters)).size
-  outcome = outcome_of(villages, List.filled(wave_count, 5_000), no_limits)
+  outcome = outcome_of(villages, List.filled(wave_count, 5_000), no_limits, method: method)
   expect (outcome is :drawn(_)) == (group_count >= wave_count)
   if outcome is :drawn(draw) {
     expect draw.kept == sample_plan().schedules
@@ -80,4 +83,62 @@ test "with room, no limits and a group for each wave, there's always a draw" (
       it.times_first < draw.kept
     })
   }
+}
+
+// Draws groups of these sizes, whose villages are all alike. They're named a1, a2, b1 and so on.
+fn draw_groups(
+  sizes: [Int],
+  capacities: Capacities,
+  schedules: Int,
+  method: Method,
+  seed: Str,
+) -> Outcome {
+  var villages = List<Village>()
+  for group, size in sizes {
+    profile = village_at(group * 100, 100, poor: 30, phones: 70).profile
+    name = "z".repeat(group / 25) + "{Char(u8(Int('a') + group % 25))}"
+    for number in 1..=size { villages.push(Village { code: "{name}{number}", profile }) }
+  }
+
+  villages.sort_by(village => village.code)
+  limits = Limits { size_gap: 10, poverty_gap: 5, phone_gap: 5 }
+  plan = Plan { ..sample_plan(), schedules, limits }
+  Inputs {
+    plan,
+    method,
+    county: County { code: "siaya", capacities },
+    villages,
+    seed,
+  }.draw_county()
+}
+
+fn kept_of_twelve_large_groups(seed: Str) -> Int {
+  sizes = List.filled(12, 10) + List.filled(24, 1)
+  draw_groups(sizes, List.filled(12, 12), 1_000, 2, seed).issued().kept
+}
+
+expect kept_of_twelve_large_groups(hash_of("ab")) == 1_000
+
+test "when each wave has room for one large group, every schedule is kept" (secrets: Text) {
+  expect kept_of_twelve_large_groups(hash_of(secrets)) == 1_000
+}
+
+fn draw_siaya(method: Method, capacities: Capacities) -> Draw {
+  draw_groups([3, 2, 1, 1, 1], capacities, 20, method, hash_of("ab")).issued()
+}
+
+fn Draw.first_wave(self) -> List<Code> { @placements.filter(it => it.wave == 0).map(it => it.code) }
+
+test "a worked example, with the large groups dealt first" {
+  draw = draw_siaya(2, [4, 4])
+  expect (draw.kept, draw.chosen) == (20, 15)
+  expect draw.first_wave() == ["a1", "a2", "a3", "e1"]
+  expect draw.placements.map(it => it.times_first) == [13, 13, 13, 7, 7, 9, 9, 9]
+}
+
+test "the same example, with capacities that differ or by method 1" {
+  draw = each(draw_siaya(2, [4, 5]), draw_siaya(1, [4, 4]))
+  expect (draw.kept, draw.chosen) == (13, 8)
+  expect draw.first_wave() == ["a1", "a2", "a3", "e1"]
+  expect draw.placements.map(it => it.times_first) == [6, 6, 6, 7, 7, 8, 5, 7]
 }

@@ -374,7 +374,14 @@ test "whatever fails during closing, the draw is the one that the announced seed
     closed = anonymous().get(lottery)
     expect hash_of(closed.text_at("revealed.service_secret")) == commitment
     (plan, seed_text) = (sample_plan(), closed.text_at("revealed.seed"))
-    inputs = Inputs { plan, county: plan.counties[0], villages: siaya_villages(), seed: seed_text }
+    inputs = Inputs {
+      plan,
+      method: 1,
+      county: plan.counties[0],
+      villages: siaya_villages(),
+      seed: seed_text,
+    }
+
     expect inputs.draw_county() is :drawn(expected)
       and expected.chosen == drawn.int_at("chosen_schedule")
   })

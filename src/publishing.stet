@@ -40,7 +40,7 @@ pub fn State.draw_inputs(self, id: Str, county_code: Str) -> Inputs? {
   county = try lottery.plan.county(county_code)
   revealed = try lottery.seed.revealed()
   villages = @opened_villages(id, county_code)
-  Inputs { plan: lottery.plan, county, villages, seed: revealed.seed }
+  Inputs { plan: lottery.plan, method: 1, county, villages, seed: revealed.seed }
 }
 
 fn State.opened_villages(self, id: Str, county: Str) -> List<Village> {
