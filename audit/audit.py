@@ -1,7 +1,7 @@
 #!/usr/bin/env python3
 """Checks a lottery from what its service publishes, by following METHOD.md.
 
-    audit.py record LOTTERY_URL > record.json    before closing, saves the plan, commitments and seals
+    audit.py record LOTTERY_URL > record.json    before closing, saves the plan, method, commitments and seals
     audit.py check LOTTERY_URL [record.json]     after closing, does the whole draw again
 
 It shares no code with the service, and is written to be read and not to be fast.
@@ -83,11 +83,19 @@ def find_groups(profiles, meters):
     return groups
 
 
-def deal(groups, profiles, capacities, rolls):
+def method_of(lottery):
+    method = lottery.get("method", 1)
+    require(type(method) is int and method in (1, 2), f"the method {json.dumps(method)} is unknown")
+    return method
+
+
+def deal(method, groups, profiles, capacities, rolls):
     """Returns each village's wave and each wave's totals, or None if a group has no room."""
     waves = [dict.fromkeys(["villages"] + COUNTS, 0) for _ in capacities]
     group_order = shuffled(groups, rolls)
     wave_order = shuffled(range(len(capacities)), rolls)
+    if method == 2 and len(set(capacities)) == 1:
+        group_order.sort(key=lambda group: -len(group))  # Ties keep their order.
     wave_of = {}
     for group in group_order:
         with_room = [w for w in wave_order if waves[w]["villages"] + len(group) <= capacities[w]]
@@ -114,7 +122,7 @@ def is_balanced(waves, limits):
     return all(100 * (max(shares[gap]) - min(shares[gap])) <= exact(limits[gap]) for gap in shares)
 
 
-def redo_draw(plan, county, profiles, seed):
+def redo_draw(method, plan, county, profiles, seed):
     """Returns what the county's /draw has to say."""
     capacities = county["capacities"]
     if len(profiles) < len(capacities):
@@ -125,7 +133,7 @@ def redo_draw(plan, county, profiles, seed):
     groups = find_groups(profiles, plan["nearby_meters"])
 
     def generate(number):
-        return deal(groups, profiles, capacities, dice(f"{seed}/{county['code']}/{number}"))
+        return deal(method, groups, profiles, capacities, dice(f"{seed}/{county['code']}/{number}"))
 
     kept, times_first = [], dict.fromkeys(profiles, 0)
     for number in range(plan["schedules"]):
@@ -177,6 +185,7 @@ def fetch(url):
 def compare_with_record(published, record):
     for key in ["id", "plan", "coordinator_commitment", "service_commitment"]:
         require(published[key] == record[key], f"the {key} isn't the recorded one")
+    require(method_of(published) == method_of(record), "the method isn't the recorded one")
 
     def seals(lottery):
         return {(county, village["code"], village["seal"])
@@ -193,7 +202,7 @@ def compare_with_record(published, record):
 
 def check(published):
     require("revealed" in published, "the lottery hasn't closed yet")
-    revealed, plan = published["revealed"], published["plan"]
+    revealed, plan, method = published["revealed"], published["plan"], method_of(published)
     for party in ["service", "coordinator"]:
         require(hash_of(revealed[f"{party}_secret"]) == published[f"{party}_commitment"],
                 f"the {party}'s secret doesn't match its commitment")
@@ -212,7 +221,7 @@ def check(published):
                     f"{code}: the profile of {village['code']} doesn't match its seal")
         require(draw["status"] != "pending", f"{code}: the draw isn't published yet")
         profiles = {village["code"]: village["profile"] for village in villages}
-        require(draw == redo_draw(plan, county, profiles, seed),
+        require(draw == redo_draw(method, plan, county, profiles, seed),
                 f"{code}: the draw isn't the one that the seed gives")
 
 

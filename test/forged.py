@@ -13,8 +13,8 @@ import audit
 SALT = "5a" * 32
 
 
-def sealed(county, code, name="Akala", households=100):
-    profile = {"name": name, "latitude": 0, "longitude": 34, "households": households,
+def sealed(county, code, name="Akala", households=100, longitude=34):
+    profile = {"name": name, "latitude": 0, "longitude": longitude, "households": households,
                "poor_households": 10, "phone_households": 20}
     village = {"code": code, "salt": SALT, "profile": profile}
     return {**village, "seal": audit.seal_of("lake", county, village)}
@@ -32,25 +32,29 @@ def announced(stage, villages):
             "service_commitment": audit.hash_of("tails"), "coordinator_commitment": audit.hash_of("heads")}
 
 
-def closed(villages):
-    """The same once it's closed, with the draws that these villages truly give."""
+def closed(villages, method=1):
+    """The same once it's closed, with the draws that these villages truly give by this method."""
     published, seed = announced("closed", villages), audit.hash_of("tailsheads")
     published["revealed"] = {"service_secret": "tails", "coordinator_secret": "heads", "seed": seed}
     published["draws"] = {}
     for county in published["plan"]["counties"]:
         profiles = {village["code"]: village["profile"] for village in villages[county["code"]]}
-        published["draws"][county["code"]] = audit.redo_draw(published["plan"], county, profiles, seed)
+        published["draws"][county["code"]] = audit.redo_draw(method, published["plan"], county, profiles, seed)
     return published
 
 
-def is_confirmed(recorded, revealed):
-    published = closed(revealed)
+def passes_audit(published, *records):
     try:
-        audit.compare_with_record(published, announced("awaiting_secret", recorded))
+        for record in records:
+            audit.compare_with_record(published, record)
         audit.check(published)
     except audit.Mismatch:
         return False
     return True
+
+
+def is_confirmed(recorded, revealed):
+    return passes_audit(closed(revealed), announced("awaiting_secret", recorded))
 
 
 def test_a_name_cannot_hide_a_second_profile():
@@ -111,8 +115,27 @@ def test_a_record_that_cannot_show_a_swap_gets_a_warning():
         assert (printed.getvalue() == "") == is_in_time, stage
 
 
+def test_a_draw_is_confirmed_only_by_the_method_that_is_shown_and_recorded():
+    spots = [34, 34, 34, 34, 35, 35, 35, 36, 37, 38]
+    villages = {"siaya": [sealed("siaya", f"v{n}", longitude=spot) for n, spot in enumerate(spots)]}
+    labels = [(1, {}), (1, {"method": 1}), (2, {"method": 2})]
+    for used, (shown, label), (recorded, record_label) in itertools.product([1, 2], labels, labels):
+        published = {**closed(villages, used), **label}
+        record = {**announced("awaiting_secret", villages), **record_label}
+        assert passes_audit(published) == (used == shown), (used, label)
+        assert passes_audit(published, record) == (used == shown == recorded), (used, label, record_label)
+
+
+def test_an_unknown_method_is_refused_even_if_nothing_was_dealt():
+    villages = {"siaya": [sealed("siaya", "v0")]}
+    for method in [0, 3, 1.5, "2", True, None]:
+        assert not passes_audit({**closed(villages), "method": method}), method
+
+
 test_a_seal_opens_in_just_one_way()
 test_a_name_cannot_hide_a_second_profile()
 test_a_village_cannot_have_two_profiles_to_choose_from()
 test_a_lottery_is_confirmed_only_if_each_village_is_in_it_once()
 test_a_record_that_cannot_show_a_swap_gets_a_warning()
+test_a_draw_is_confirmed_only_by_the_method_that_is_shown_and_recorded()
+test_an_unknown_method_is_refused_even_if_nothing_was_dealt()
