@@ -44,7 +44,9 @@ curl -s $lottery/counties/siaya/draw | jq -c '.villages[]'
 audit/audit.py check $lottery tmp/record.json
 ```
 
-A county that can't meet its plan gets no draw, for good. So ask for many schedules, and leave some spare capacity. With (waves − 1) × (villages in the largest group − 1) spare places, every group finds room in every schedule. The waves still have to balance, which is rare if groups nearly fill them.
+A county that can't meet its plan gets no draw, for good. So ask for many schedules, and leave some spare capacity. With (waves − 1) × (villages in the largest group − 1) spare places, every group finds room in every schedule. The waves still have to balance.
+
+A new lottery shows `method` 2. In a county whose capacities are all equal, that deals the groups with the most villages first. Where capacities differ, groups are dealt in shuffled order, since large ones would fill a small first wave and shut lone villages out of it. There, balance is rare if groups nearly fill the waves. Dealing by size can also miss every balanced schedule, as when the two largest groups would have to share a wave.
 
 ## Routes
 `COUNTY` stands for `/lotteries/:id/counties/:county`. A list takes `?limit=` and `?from=`, and returns `items`, with a `next` cursor if there are more.
@@ -53,7 +55,7 @@ A county that can't meet its plan gets no draw, for good. So ask for many schedu
 |-|-|-|
 | `POST /join`, `/login`, `/logout` | anyone | Accounts and bearer tokens |
 | `POST /lotteries` | coordinator | Announce a plan |
-| `GET /lotteries`, `/lotteries/:id` | anyone | Plan, commitments and stage (`open`, `awaiting_secret`, `closed`), and once closed, the seed |
+| `GET /lotteries`, `/lotteries/:id` | anyone | Plan, method, commitments and stage (`open`, `awaiting_secret`, `closed`), and once closed, the seed |
 | `GET COUNTY/officers` | coordinator | List the officers |
 | `PUT`, `DELETE COUNTY/officers/:name` | coordinator | Appoint or dismiss one |
 | `PUT`, `GET`, `DELETE COUNTY/villages/:code` | officer | Submit or correct, reread, or withdraw their own profile |

@@ -5,6 +5,7 @@ import server/http { Anyone, Created, Reply, Request, Response, Staff }
 import server/jobs
 import server/saved_state { Tx }
 import server/verbs { Verbs }
+import ./dealing { Method }
 import ./paging { Listing, PageWanted }
 import ./plan { Plan }
 import ./results
@@ -24,6 +25,7 @@ pub fn add_routes(edit router: http.Router<Text>) {
 pub data LotteryView is Json {
   id: Text,
   stage: Stage,
+  method: Method,
   plan: Plan,
   coordinator_commitment: Hash,
   service_commitment: Hash,
@@ -40,6 +42,7 @@ pub fn view_of(id: Str, lottery: Lottery) -> LotteryView {
   LotteryView {
     id,
     stage: lottery.stage(),
+    method: lottery.method,
     plan: lottery.plan,
     coordinator_commitment: lottery.seed.coordinator_commitment,
     service_commitment: lottery.seed.service_commitment(),
@@ -57,7 +60,12 @@ fn announce(coordinator: Staff<Text>, request: Request, new: Announcement) -> Re
     }
 
     id = tx.new_id()
-    lottery = Lottery { plan: new.plan, seed: Seed(new.coordinator_commitment, new_secret()) }
+    lottery = Lottery {
+      plan: new.plan,
+      seed: Seed(new.coordinator_commitment, new_secret()),
+      method: 2,
+    }
+
     if state.lotteries.has_conflict(id, lottery) {
       fail error.conflict("Each lottery needs a secret of its own.", code: "secret_reused")
     }

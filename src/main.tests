@@ -62,6 +62,24 @@ test "every lottery is listed in public, and needs a secret of its own" {
   })
 }
 
+test "a new lottery shows method 2 at every stage, and nobody can choose another" {
+  with_server(() => {
+    coordinator = log_in_coordinator()
+    for field in [`"plan":`, `"title":`] {
+      chosen = announcement().replace(field, "\"method\":1,{field}")
+      expect coordinator.post("/lotteries", chosen).status() == 400
+    }
+
+    announced = coordinator.post("/lotteries", announcement())
+    lottery = "/lotteries/{announced.text_at("id")}"
+    expect announced.int_at("method") == 2
+    expect anonymous().get("/lotteries").int_at("items.0.method") == 2
+    wait(day)
+    expect anonymous().get(lottery).int_at("method") == 2
+    expect close(coordinator, lottery).int_at("method") == 2
+  })
+}
+
 test "a commitment to an empty secret is refused" {
   with_server(() => {
     body = announcement("")
@@ -376,7 +394,7 @@ test "whatever fails during closing, the draw is the one that the announced seed
     (plan, seed_text) = (sample_plan(), closed.text_at("revealed.seed"))
     inputs = Inputs {
       plan,
-      method: 1,
+      method: 2,
       county: plan.counties[0],
       villages: siaya_villages(),
       seed: seed_text,

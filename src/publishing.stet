@@ -1,11 +1,13 @@
-// Ties a stored outcome to the stored plan, profiles and seed, so that what's proved of
-// `draw_county` is true of what's published.
+// Ties a stored outcome to the stored plan, method, profiles and seed, so that what's proved
+// of `draw_county` is true of what's published.
 part of state
 
-// These are the lottery's plan and revealed seed, one of its counties, and that county's villages.
+// These are the lottery's plan, method and revealed seed, and one of its counties with its
+// villages.
 spec fn State.has_inputs(self, id: Text, county: Text, inputs: Inputs) -> Bool {
   lottery = @lotteries.row(id) else return false
   inputs.plan == lottery.plan
+    and inputs.method == lottery.method
     and lottery.plan.counties.has(inputs.county)
     and inputs.county.code == county
     and lottery.seed.revealed()?.seed == inputs.seed
@@ -40,7 +42,7 @@ pub fn State.draw_inputs(self, id: Str, county_code: Str) -> Inputs? {
   county = try lottery.plan.county(county_code)
   revealed = try lottery.seed.revealed()
   villages = @opened_villages(id, county_code)
-  Inputs { plan: lottery.plan, method: 1, county, villages, seed: revealed.seed }
+  Inputs { plan: lottery.plan, method: lottery.method, county, villages, seed: revealed.seed }
 }
 
 fn State.opened_villages(self, id: Str, county: Str) -> List<Village> {

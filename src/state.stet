@@ -4,6 +4,7 @@ part publishing
 import server/saved_state { Tx }
 import server/store
 import ./access
+import ./dealing { Method }
 import ./draw { Inputs, Outcome }
 import ./envelope { Envelope, VillageKey }
 import ./finished { Finished }
@@ -14,7 +15,13 @@ import ./village { Profile, Village }
 pub const coordinator_role = 1
 
 // It's locked by a change at its deadline, which is saved after every profile that was in time.
-pub data Lottery { plan: Plan, seed: Seed, is_locked: Bool = false }
+pub data Lottery {
+  plan: Plan,
+  seed: Seed,
+  is_locked: Bool = false,
+  method: Method = 1,  // The default is for those that were saved before there was another.
+}
+
 pub type Stage = open | awaiting_secret | closed
 
 // This doesn't go by the clock, which can be set back, or pass the deadline while a profile is
@@ -94,6 +101,15 @@ pub State is saved_state.Stored {
 
     kept_plans = tx.keeps_rule("a lottery's plan is never changed or removed", plans_are_fixed)
     proved require kept_plans
+
+    methods_are_fixed = lotteries.all_changes(before.lotteries, (_, earlier, later) => {
+      lottery = later else return true
+      lottery.method == (earlier?.method else 2)
+    })
+
+    kept_methods =
+      tx.keeps_rule("a new lottery has method 2, and no method changes", methods_are_fixed)
+    proved require kept_methods
 
     seeds_are_fixed = lotteries.all_changes(before.lotteries, (_, earlier, later) => {
       was = earlier else return true

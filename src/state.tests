@@ -23,6 +23,7 @@ fn announced() -> State {
   state.lotteries.insert("lake", Lottery {
     plan: sample_plan(),
     seed: Seed(seed.hash_of("heads"), "tails"),
+    method: 2,
   })
 
   state
@@ -38,6 +39,28 @@ test "a plan is never changed or removed" {
   expect not is_allowed(announced(), state => {
     state.edit_lottery(lottery => lottery.plan.limits.size_gap = 21)
   })
+}
+
+// A lottery as an earlier build stored it.
+fn inherited() -> State {
+  var state = announced()
+  state.edit_lottery(lottery => lottery.method = 1)
+  state
+}
+
+test "a new lottery has method 2, and no lottery's method changes" {
+  expect not is_allowed(State {}, state => {
+    state = announced()
+    state.edit_lottery(lottery => lottery.method = 1)
+  })
+
+  expect not is_allowed(announced(), state => state.edit_lottery(lottery => lottery.method = 1))
+  expect not is_allowed(inherited(), state => state.edit_lottery(lottery => lottery.method = 2))
+}
+
+test "a lottery is drawn by its own method" {
+  expect closed(announced()).draw_inputs("lake", "siaya")?.method == 2
+  expect closed(inherited()).draw_inputs("lake", "siaya")?.method == 1
 }
 
 test "a lottery can't be announced with an empty secret, but one that has it can close" {

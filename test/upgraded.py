@@ -36,4 +36,4 @@ with Service(officer_name="bo") as service:
         audit.compare_with_record(published, record)
         audit.check(published)
         for shown in [before, published]:
-            assert shown["plan"] == record["plan"] and "closes_from" not in shown, shown
+            assert shown["method"] == 1 and shown["plan"] == record["plan"] and "closes_from" not in shown, shown
