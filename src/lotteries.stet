@@ -7,7 +7,7 @@ import server/saved_state { Tx }
 import server/verbs { Verbs }
 import ./dealing { Method }
 import ./paging { Listing, PageWanted }
-import ./plan { Plan }
+import ./plan { Plan, default_audit_seconds }
 import ./results
 import ./seed { Hash, Revealed, Seed, commits_to_empty_secret, hash_of, new_secret }
 import ./state { Lottery, Stage, State, database }
@@ -25,6 +25,7 @@ pub fn add_routes(edit router: http.Router<Text>) {
 pub data LotteryView is Json {
   id: Text,
   stage: Stage,
+  closes_from: Moment?,
   method: Method,
   plan: Plan,
   coordinator_commitment: Hash,
@@ -42,6 +43,7 @@ pub fn view_of(id: Str, lottery: Lottery) -> LotteryView {
   LotteryView {
     id,
     stage: lottery.stage(),
+    closes_from: lottery.closes_from,
     method: lottery.method,
     plan: lottery.plan,
     coordinator_commitment: lottery.seed.coordinator_commitment,
@@ -61,7 +63,7 @@ fn announce(coordinator: Staff<Text>, request: Request, new: Announcement) -> Re
 
     id = tx.new_id()
     lottery = Lottery {
-      plan: new.plan,
+      plan: Plan { ..new.plan, audit_seconds: new.plan.audit_seconds else default_audit_seconds },
       seed: Seed(new.coordinator_commitment, new_secret()),
       method: 2,
     }
@@ -90,10 +92,11 @@ fn show(_: Anyone, id: Str) -> LotteryView {
 fn lock(edit state: State, edit tx: Tx, id: Str) {
   tx.allow_when_full()
   var lottery = state.lotteries.get(id) else panic("a row that's due is there")
+  if lottery.stage() is not :open { panic("only an open lottery is due") }
 
   // If the clock has just been set back, nothing is saved, and the step is tried again.
   if tx.now < lottery.plan.deadline { return }
-  lottery.is_locked = true
+  lottery.lock(tx.now)
   state.lotteries.put(id, lottery)
 }
 

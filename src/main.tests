@@ -10,8 +10,9 @@ import server/scenarios {
 import ./draw { Inputs }
 import ./samples { sample_plan, village_at }
 import ./scenes {
-  Opened, announce, announcement, await_outcome, close, filled_lottery, log_in_coordinator,
-  new_officer, open_lottery, siaya_villages, sign_up, submit, with_server,
+  Opened, announce, announcement, await_lock, await_outcome, close, closes_from, filled_lottery,
+  log_in_coordinator, new_officer, open_lottery, siaya_villages, sign_up, submit, wait_until,
+  with_server,
 }
 import ./seed { hash_of }
 
@@ -77,6 +78,26 @@ test "a new lottery shows method 2 at every stage, and nobody can choose another
     wait(day)
     expect anonymous().get(lottery).int_at("method") == 2
     expect close(coordinator, lottery).int_at("method") == 2
+  })
+}
+
+test "the wait is a whole number of seconds up to 30 days, and a day if it's left out" {
+  with_server(() => {
+    coordinator = log_in_coordinator()
+    sample_wait = `,"audit_seconds":5`
+    usual = coordinator.post("/lotteries", announcement().replace(sample_wait, ""))
+    expect usual.int_at("plan.audit_seconds") == 86_400 and usual.int_at("method") == 2
+    expect not usual.contains("closes_from")
+
+    for seconds in ["0", "2592001", "1.5", "-1", "null", "1", "2592000"] {
+      body = announcement(seconds).replace(sample_wait, ",\"audit_seconds\":{seconds}")
+      reply = coordinator.post("/lotteries", body)
+      if seconds is "1" | "2592000" {
+        expect reply.status() == 201 and reply.json_at("plan.audit_seconds") == seconds
+      } else {
+        expect reply.status() == 400
+      }
+    }
   })
 }
 
@@ -367,6 +388,33 @@ test "a lottery is locked even if the server was down at its deadline" {
     wait(day)
     start([])
     expect becomes_true(1s, () => anonymous().get(lottery).text_at("stage") == "awaiting_secret")
+  })
+}
+
+fn noon() -> Moment { sample_plan().deadline - 21h }
+
+fn announce_an_hours_wait(coordinator: TestClient) -> Text {
+  body = announcement(deadline: noon()).replace(`"audit_seconds":5`, `"audit_seconds":3600`)
+  "/lotteries/{coordinator.post("/lotteries", body).text_at("id")}"
+}
+
+test "a server that was down at the deadline gives the whole wait, and a restart adds none" {
+  with_server(() => {
+    coordinator = log_in_coordinator()
+    lottery = announce_an_hours_wait(coordinator)
+    wait_until(noon() - 1h)
+    kill()
+    wait_until(noon() + 3h)
+    start([])
+    await_lock(lottery)
+    end = closes_from(lottery)
+    expect noon() + 4h <= end <= Clock.now() + 1h  // Starting takes a few ms.
+
+    wait_until(noon() + 3.5h)
+    power_loss()
+    start([])
+    wait_until(noon() + 4h - 1s)
+    expect closes_from(lottery) == end
   })
 }
 

@@ -43,6 +43,8 @@ fn are_distinct(counties: [County]) -> Bool {
 
 pub type Meters = Int where 0 <= it <= 100_000
 pub type ScheduleCount = Int where 1 <= it <= 100_000
+pub type AuditSeconds = Int where 1 <= it <= 2_592_000
+pub const default_audit_seconds = 86_400
 
 pub data Plan {
   title: Name,
@@ -51,9 +53,13 @@ pub data Plan {
   schedules: ScheduleCount,  // How many to generate in each county.
   limits: Limits,
   counties: Counties,
+
+  // How long closing waits after the lock. A stored plan lacks it only if it was announced before
+  // there was a wait.
+  audit_seconds: AuditSeconds? = none,
 }
 
-pub Plan is Json
+pub Plan is Json { null_is_none = false }
 
 pub fn Plan.county(self, code: Str) -> County? {
   @counties.first_where(county => county.code == code)

@@ -17,6 +17,7 @@ pub fn sample_plan() -> Plan {
       County { code: "siaya", capacities: [2, 2] },
       County { code: "busia", capacities: [1, 1] },
     ],
+    audit_seconds: 5,
   }
 }
 

@@ -1,6 +1,7 @@
 // Steps that the tests of the whole server share.
 import json
-import server/scenarios { Reply, TestClient, anonymous, as_user, becomes_true }
+import time
+import server/scenarios { Reply, TestClient, anonymous, as_user, becomes_true, wait }
 import ./main
 import ./plan { Plan }
 import ./samples { sample_plan, village_at }
@@ -26,6 +27,17 @@ pub fn announcement(phrase: Str = "heads", deadline: Moment? = none) -> Text {
 // Returns the new lottery's path.
 pub fn announce(coordinator: TestClient, phrase: Str = "heads", deadline: Moment? = none) -> Text {
   "/lotteries/{coordinator.post("/lotteries", announcement(phrase, deadline)).text_at("id")}"
+}
+
+pub fn closes_from(lottery: Str) -> Moment {
+  time.parse(anonymous().get(lottery).text_at("closes_from")) else panic("that's a time")
+}
+
+// `wait` rounds down to whole ms.
+pub fn wait_until(moment: Moment) { wait(moment - Clock.now() + 999us) }
+
+pub fn await_lock(lottery: Str) {
+  expect becomes_true(5s, () => anonymous().get(lottery).text_at("stage") == "awaiting_secret")
 }
 
 pub fn close(client: TestClient, lottery: Str, phrase: Str = "heads") -> Reply {

@@ -20,6 +20,7 @@ pub data Lottery {
   seed: Seed,
   is_locked: Bool = false,
   method: Method = 1,  // The default is for those that were saved before there was another.
+  closes_from: Moment? = none,  // Set by the lock, if the plan has a wait.
 }
 
 pub type Stage = open | awaiting_secret | closed
@@ -35,6 +36,11 @@ pub fn Lottery.stage(self) -> Stage {
 
 pub fn Lottery.takes_profiles(self, now: Moment) -> Bool {
   not @is_locked and not @seed.is_revealed() and now < @plan.deadline
+}
+
+pub fn Lottery.lock(edit self, now: Moment) {
+  @is_locked = true
+  @closes_from = @plan.audit_seconds.map(seconds => now + Duration.from_seconds(seconds))
 }
 
 // A secret that two lotteries shared would be public as soon as one of them closed.
@@ -147,8 +153,31 @@ pub State is saved_state.Stored {
     kept_locks = tx.keeps_rule("a lottery is locked from its deadline, for good", locks_are_final)
     proved require kept_locks
 
+    has_wait = lotteries.all_changes(before.lotteries, (_, earlier, later) => {
+      lottery = later else return true
+      earlier is not none or lottery.plan.audit_seconds is not none
+    })
+
+    kept_waits = tx.keeps_rule("a new lottery has a wait", has_wait)
+    proved require kept_waits
+
+    counts_from_lock = lotteries.all_changes(before.lotteries, (_, earlier, later) => {
+      lottery = later else return true
+      locks_now = lottery.is_locked and earlier?.is_locked != true
+      if locks_now and lottery.plan.audit_seconds is some(seconds) {
+        lottery.closes_from == tx.now + Duration.from_seconds(seconds)
+      } else {
+        lottery.closes_from == earlier?.closes_from
+      }
+    })
+
+    kept_closes_from =
+      tx.keeps_rule("the wait counts from the lock, and its end never changes", counts_from_lock)
+    proved require kept_closes_from
+
     only_locks = lotteries.all_changes(before.lotteries, (_, earlier, later) => {
-      earlier is some(was) and later == Lottery { ..was, is_locked: true }
+      earlier is some(was)
+        and later == Lottery { ..was, is_locked: true, closes_from: later?.closes_from }
     })
 
     same_officers = officers.all_changes(before.officers, (_, _, _) => false)

@@ -44,7 +44,11 @@ test "a plan is never changed or removed" {
 // A lottery as an earlier build stored it.
 fn inherited() -> State {
   var state = announced()
-  state.edit_lottery(lottery => lottery.method = 1)
+  state.edit_lottery(lottery => {
+    lottery.method = 1
+    lottery.plan.audit_seconds = none
+  })
+
   state
 }
 
@@ -98,7 +102,9 @@ test "a seed is hidden when it's announced, and until the deadline" {
   expect not is_allowed(State {}, state => state = closed(announced()), at: deadline)
 }
 
-fn State.lock(edit self) { @edit_lottery(lottery => lottery.is_locked = true) }
+fn State.lock(edit self, late_by: Duration = 0s) {
+  @edit_lottery(lottery => lottery.lock(sample_plan().deadline + late_by))
+}
 
 fn locked(take state: State) -> State {
   state.lock()
@@ -116,6 +122,34 @@ test "a lottery is locked from its deadline, for good, and that needs no coordin
     at: deadline,
     role: 0,
   )
+}
+
+test "a new lottery has a wait, and an old one is never given one" {
+  expect not is_allowed(State {}, state => {
+    state = announced()
+    state.edit_lottery(lottery => lottery.plan.audit_seconds = none)
+  })
+
+  deadline = sample_plan().deadline
+  expect is_allowed(inherited(), state => state.lock(), at: deadline, role: 0)
+  expect not is_allowed(inherited(), state => {
+    state.lock()
+    state.edit_lottery(lottery => lottery.closes_from = deadline)
+  }, at: deadline)
+}
+
+test "the wait counts from the lock, and its end never changes" {
+  deadline = sample_plan().deadline
+  expect is_allowed(announced(), state => state.lock(late_by: 3h), at: deadline + 3h)
+  expect not is_allowed(announced(), state => state.lock(), at: deadline + 3h)
+  expect not is_allowed(locked(announced()), state => state.lock(late_by: 3h), at: deadline + 3h)
+  expect not is_allowed(locked(announced()), state => {
+    state.edit_lottery(lottery => lottery.closes_from = none)
+  })
+
+  expect not is_allowed(announced(), state => {
+    state.edit_lottery(lottery => lottery.closes_from = deadline + 5s)
+  })
 }
 
 fn State.appoint(edit self, name: Str) { @officers.put(("lake", "siaya", name), Officer { name }) }
