@@ -2,9 +2,9 @@
 
 An HTTP service that draws which villages start receiving a stipend in which wave.
 
-1. A coordinator announces a plan: each county's wave capacities, the balance limits and a deadline. The coordinator and the service each commit to a secret.
+1. A coordinator announces a plan: each county's wave capacities, the balance limits, a deadline and a wait for auditors. The coordinator and the service each commit to a secret.
 2. Field officers submit village profiles. The public sees only each one's code and seal.
-3. After the deadline the coordinator reveals their secret, and the two secrets make the seed.
+3. At the deadline the lottery is locked, and auditors record the seals. After the wait the coordinator reveals their secret, and the two secrets make the seed.
 4. In each county, the service groups nearby villages, generates schedules, keeps the balanced ones and draws one. It publishes the waves, each village's chance of going first, and all that's needed to [redo the draw](audit/METHOD.md).
 
 ## Running it
@@ -24,7 +24,7 @@ lottery=$api/lotteries/$(curl -s $api/lotteries --oauth2-bearer $coordinator --j
   "coordinator_commitment": "'$(printf %s $secret | sha256sum | cut -c-64)'",
   "plan": {
     "title": "Siaya pilot", "deadline": "'$(date -u -d '5 seconds' +%FT%TZ)'",
-    "nearby_meters": 1000, "schedules": 10000,
+    "audit_seconds": 3, "nearby_meters": 1000, "schedules": 10000,
     "limits": {"size_gap": 10, "poverty_gap": 5, "phone_gap": 5},
     "counties": [{"code": "siaya", "capacities": [3, 3]}]
   }}' | jq -r .id)
@@ -38,15 +38,20 @@ done
 
 sleep 6
 audit/audit.py record $lottery > tmp/record.json
+sleep 3
 curl -s $lottery/close --oauth2-bearer $coordinator --json '{"coordinator_secret":"'$secret'"}' | jq .revealed
 sleep 2
 curl -s $lottery/counties/siaya/draw | jq -c '.villages[]'
 audit/audit.py check $lottery tmp/record.json
 ```
 
+The wait is the plan's `audit_seconds`, from 1 to 2,592,000 (30 days), or 86,400 if it's left out. Once locked, a lottery shows `closes_from`, which is the time of its lock plus the wait. Until then, closing gets 409 `too_early`. A service that was down at the deadline locks the lottery when it starts, and still gives the whole wait. Downtime after the lock doesn't lengthen the wait.
+
 A county that can't meet its plan gets no draw, for good. So ask for many schedules, and leave some spare capacity. With (waves − 1) × (villages in the largest group − 1) spare places, every group finds room in every schedule. The waves still have to balance.
 
 A new lottery shows `method` 2. In a county whose capacities are all equal, that deals the groups with the most villages first. Where capacities differ, groups are dealt in shuffled order, since large ones would fill a small first wave and shut lone villages out of it. There, balance is rare if groups nearly fill the waves. Dealing by size can also miss every balanced schedule, as when the two largest groups would have to share a wave.
+
+Lotteries from before there was a wait keep their terms. They show `method` 1, which always deals in shuffled order, have no `audit_seconds` or `closes_from`, and close from their deadline. Back up the data before upgrading, since an earlier build refuses what this one saves.
 
 ## Routes
 `COUNTY` stands for `/lotteries/:id/counties/:county`. A list takes `?limit=` and `?from=`, and returns `items`, with a `next` cursor if there are more.
@@ -55,7 +60,7 @@ A new lottery shows `method` 2. In a county whose capacities are all equal, that
 |-|-|-|
 | `POST /join`, `/login`, `/logout` | anyone | Accounts and bearer tokens |
 | `POST /lotteries` | coordinator | Announce a plan |
-| `GET /lotteries`, `/lotteries/:id` | anyone | Plan, method, commitments and stage (`open`, `awaiting_secret`, `closed`), and once closed, the seed |
+| `GET /lotteries`, `/lotteries/:id` | anyone | Plan, method, commitments and stage (`open`, `awaiting_secret`, `closed`). Once locked, `closes_from`, and once closed, the seed |
 | `GET COUNTY/officers` | coordinator | List the officers |
 | `PUT`, `DELETE COUNTY/officers/:name` | coordinator | Appoint or dismiss one |
 | `PUT`, `GET`, `DELETE COUNTY/villages/:code` | officer | Submit or correct, reread, or withdraw their own profile |

@@ -117,10 +117,13 @@ pub inline fn reveal_seed(
   coordinator_secret: Str,
   now: Moment,
 ) -> Lottery {
-  // From the deadline on, the right secret closes a lottery, once.
+  // The right secret closes a lottery, once: from `closes_from` on, or if it was announced without
+  // a wait, from the deadline on.
   claim succeeds
     == ((old state).lotteries.row(id) is some(was)
       and now >= was.plan.deadline
+      and (was.plan.audit_seconds is none
+        or (was.is_locked and was.closes_from is some(end) and now >= end))
       and not was.seed.is_revealed()
       and hash_of(coordinator_secret) == was.seed.coordinator_commitment)
   claim if succeeds {
@@ -134,6 +137,10 @@ pub inline fn reveal_seed(
 
   if now < lottery.plan.deadline {
     fail error.conflict("The deadline hasn't come yet.", code: "too_early")
+  }
+
+  if lottery.waits_for_auditors(now) {
+    fail error.conflict("The auditors' time to record the seals isn't over.", code: "too_early")
   }
 
   if not lottery.seed.reveal_with(coordinator_secret) {

@@ -11,8 +11,8 @@ import ./draw { Inputs }
 import ./samples { sample_plan, village_at }
 import ./scenes {
   Opened, announce, announcement, await_lock, await_outcome, close, closes_from, filled_lottery,
-  log_in_coordinator, new_officer, open_lottery, siaya_villages, sign_up, submit, wait_until,
-  with_server,
+  log_in_coordinator, new_officer, open_lottery, siaya_villages, sign_up, submit, wait_for_auditors,
+  wait_until, with_server,
 }
 import ./seed { hash_of }
 
@@ -77,6 +77,7 @@ test "a new lottery shows method 2 at every stage, and nobody can choose another
     expect anonymous().get("/lotteries").int_at("items.0.method") == 2
     wait(day)
     expect anonymous().get(lottery).int_at("method") == 2
+    wait_for_auditors(lottery)
     expect close(coordinator, lottery).int_at("method") == 2
   })
 }
@@ -111,7 +112,7 @@ test "a commitment to an empty secret is refused" {
   })
 }
 
-test "the seed is revealed once, after the deadline, by a coordinator who has the secret" {
+test "the seed is revealed once, after the wait, by a coordinator who has the secret" {
   with_server(() => {
     coordinator = log_in_coordinator()
     lottery = announce(coordinator)
@@ -120,6 +121,7 @@ test "the seed is revealed once, after the deadline, by a coordinator who has th
     expect close(coordinator, lottery).text_at("error") == "too_early"
 
     wait(day)
+    wait_for_auditors(lottery)
     expect close(sign_up("ann"), lottery).status() == 403
     expect close(coordinator, lottery, "tails").text_at("error") == "wrong_secret"
     waiting = coordinator.get(lottery)
@@ -205,6 +207,7 @@ test "a profile can be corrected until the deadline, and is sealed until closing
     only_seal = json.object().put("code", "v0").put("seal", receipt.text_at("seal")).finish()
     expect coordinator.get("{siaya}/villages").json_at("items") == "[{only_seal}]"
 
+    wait_for_auditors(lottery)
     expect close(coordinator, lottery).status() == 200
     expect anonymous().get("{siaya}/villages").json_at("items") == "[{receipt.body}]"
   })
@@ -300,6 +303,7 @@ test "closing publishes each county's waves and chances, or why it has no draw" 
     wait(day)
     expect anonymous().get("{siaya}/draw").body == `{"status":"pending"}`
     expect anonymous().get("{lottery}/counties/kitui/draw").status() == 404
+    wait_for_auditors(lottery)
     expect close(coordinator, lottery).status() == 200
 
     drawn = await_outcome(siaya)
@@ -318,6 +322,7 @@ test "a closed lottery outlasts a power failure and a clock that's set back" {
   with_server(() => {
     Opened { coordinator, ann, lottery, siaya } = filled_lottery()
     wait(day)
+    wait_for_auditors(lottery)
     expect close(coordinator, lottery).status() == 200
     drawn = await_outcome(siaya)
 
@@ -330,7 +335,7 @@ test "a closed lottery outlasts a power failure and a clock that's set back" {
   })
 }
 
-test "at the deadline, one closing wins, and a last profile is either refused or drawn" {
+test "a profile at the deadline is either refused or drawn, and after the wait one closing wins" {
   with_server(() => {
     Opened { coordinator, ann, lottery, siaya } = open_lottery()
     for (step, households) in [(0, 100), (50, 95)] {
@@ -341,7 +346,7 @@ test "at the deadline, one closing wins, and a last profile is either refused or
     wait(sample_plan().deadline - Clock.now() + 1ms - early)  // `wait` rounds down to whole ms.
     statuses = simulate(only: [], () => tasks.map_index(3, i => {
       if i == 0 { return submit(ann, siaya, village_at(90, 5)).status() }
-      wait(early)
+      wait_for_auditors(lottery)
       close(coordinator, lottery).status()
     }))
 
@@ -398,6 +403,61 @@ fn announce_an_hours_wait(coordinator: TestClient) -> Text {
   "/lotteries/{coordinator.post("/lotteries", body).text_at("id")}"
 }
 
+test "closing is too early until `closes_from`, whatever the secret" {
+  with_server(() => {
+    coordinator = log_in_coordinator()
+    lottery = announce_an_hours_wait(coordinator)
+    move_clock(noon() + 1s - Clock.now())
+    await_lock(lottery)
+    end = closes_from(lottery)
+    expect noon() + 1h + 1s <= end <= Clock.now() + 1h
+
+    wait_until(end - 1s)
+    for phrase in ["heads", "tails"] {
+      early = close(coordinator, lottery, phrase)
+      expect early.status() == 409 and early.text_at("error") == "too_early"
+    }
+
+    wait_until(end)
+    wrong = close(coordinator, lottery, "tails")
+    expect wrong.status() == 400 and wrong.text_at("error") == "wrong_secret"
+    expect close(coordinator, lottery).text_at("stage") == "closed"
+    expect closes_from(lottery) == end
+  })
+}
+
+test "a lottery that isn't locked can't be closed, however long ago its deadline was" {
+  with_server(() => {
+    coordinator = log_in_coordinator()
+    lottery = announce_an_hours_wait(coordinator)
+    wait(100ms)
+    move_clock(day)
+    expect anonymous().get(lottery).text_at("stage") == "open"
+    expect close(coordinator, lottery, each("heads", "tails")).text_at("error") == "too_early"
+  })
+}
+
+test "whatever fails around the lock, `closes_from` is final once it's shown" {
+  set_time_limit(5m)
+  with_server(() => {
+    coordinator = log_in_coordinator()
+    lottery = announce_an_hours_wait(coordinator)
+    move_clock(noon() - 1s - Clock.now())
+    glimpse = simulate(() => {
+      wait(3s)
+      expect close(coordinator, lottery).end is not :status(200)
+      anonymous().get(lottery)
+    })
+
+    power_loss()
+    start([])
+    await_lock(lottery)
+    if glimpse.end is :status(200) and glimpse.text_at("stage") != "open" {
+      expect anonymous().get(lottery).body == glimpse.body
+    }
+  })
+}
+
 test "a server that was down at the deadline gives the whole wait, and a restart adds none" {
   with_server(() => {
     coordinator = log_in_coordinator()
@@ -415,6 +475,9 @@ test "a server that was down at the deadline gives the whole wait, and a restart
     start([])
     wait_until(noon() + 4h - 1s)
     expect closes_from(lottery) == end
+    expect close(coordinator, lottery).text_at("error") == "too_early"
+    wait_until(end)
+    expect close(coordinator, lottery).status() == 200
   })
 }
 
@@ -424,6 +487,7 @@ test "whatever fails during closing, the draw is the one that the announced seed
     Opened { coordinator, lottery, siaya, .. } = filled_lottery()
     commitment = anonymous().get(lottery).text_at("service_commitment")
     wait(day)
+    wait_for_auditors(lottery)
     (closing, glimpse) = simulate(() => {
       reply = close(coordinator, lottery)
       wait(2s)
@@ -463,7 +527,7 @@ fn set_up_customer(name: Str) -> Customer {
   expect officer.get("{siaya}/villages/v0").status() == 200
 
   finished = announce(coordinator, "{name}'s earlier one", Clock.now() + 2s)
-  wait(3s)
+  wait_for_auditors(finished)
   expect close(coordinator, finished, "{name}'s earlier one").status() == 200
 
   Customer {
@@ -501,12 +565,12 @@ fn set_up_every_stage(name: Str) -> Customer {
       expect submit(officer, siaya, village_at(step)).status() == 201
     }
 
-    // This gives the search a request that will work once the deadline has passed.
+    // This gives the search a request that will work once the wait is over.
     expect close(coordinator, lottery, phrase).text_at("error") == "too_early"
     lottery
   })
 
-  wait(3s)
+  wait_for_auditors(lottery_paths[1])
   expect close(coordinator, lottery_paths[0], "{name}'s closed one").status() == 200
   Customer { people: [coordinator, officer] }
 }

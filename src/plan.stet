@@ -48,7 +48,7 @@ pub const default_audit_seconds = 86_400
 
 pub data Plan {
   title: Name,
-  deadline: Moment,          // Profiles are taken until then, and closing has to wait until then.
+  deadline: Moment,          // Profiles are taken until then, and then the lottery is locked.
   nearby_meters: Meters,     // Villages that are at most this far apart start together.
   schedules: ScheduleCount,  // How many to generate in each county.
   limits: Limits,

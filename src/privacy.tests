@@ -8,6 +8,7 @@ import ./main as service
 import ./samples { sample_plan, village_at }
 import ./scenes {
   announce, announcement, await_outcome, close, log_in_coordinator, new_officer, sign_up, submit,
+  wait_for_auditors,
 }
 import ./seed { hash_of }
 import ./village { Profile, Village }
@@ -59,7 +60,13 @@ fn high() -> Profile {
 }
 
 data Secrets { anns_profile: Profile, anns_salt: u8 = 0x00, service_secret: u8 = 0x11 }
-type Situation = open | ann_is_dismissed | past_the_deadline | another_lottery_has_closed
+
+type Situation =
+  | open
+  | ann_is_dismissed
+  | past_the_deadline
+  | past_the_wait
+  | another_lottery_has_closed
 
 // Leaves out the values of the fields that are meant to differ.
 fn blanked(body: Str) -> Text {
@@ -158,9 +165,14 @@ fn play(secrets: Secrets, situation: Situation, reverses_writes: Bool) -> List<T
       :open => {}
       :ann_is_dismissed => seen.call(coordinator, "DELETE", "{siaya}/officers/ann")
       :past_the_deadline => wait(day)
+      :past_the_wait => {
+        wait(day)
+        wait_for_auditors(lottery)
+      }
       :another_lottery_has_closed => {
         other = announce(coordinator, "tails", sample_plan().deadline - 12h)
         wait(12h)
+        wait_for_auditors(other)
         seen.record("the other's closing", close(coordinator, other, "tails"))
         seen.record("the other's draw", await_outcome("{other}/counties/siaya"))
       }

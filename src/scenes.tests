@@ -40,6 +40,11 @@ pub fn await_lock(lottery: Str) {
   expect becomes_true(5s, () => anonymous().get(lottery).text_at("stage") == "awaiting_secret")
 }
 
+pub fn wait_for_auditors(lottery: Str) {
+  await_lock(lottery)
+  wait_until(closes_from(lottery))
+}
+
 pub fn close(client: TestClient, lottery: Str, phrase: Str = "heads") -> Reply {
   client.post("{lottery}/close", json.object().put("coordinator_secret", phrase).finish())
 }

@@ -43,6 +43,12 @@ pub fn Lottery.lock(edit self, now: Moment) {
   @closes_from = @plan.audit_seconds.map(seconds => now + Duration.from_seconds(seconds))
 }
 
+// A lottery that was announced without a wait owes none.
+pub fn Lottery.waits_for_auditors(self, now: Moment) -> Bool {
+  if @plan.audit_seconds is none { return false }
+  not (@is_locked and @closes_from is some(end) and now >= end)
+}
+
 // A secret that two lotteries shared would be public as soon as one of them closed.
 pub data LotteryIndexes { commitment: store.Index<Text>, locks: store.Due }
 
@@ -174,6 +180,15 @@ pub State is saved_state.Stored {
     kept_closes_from =
       tx.keeps_rule("the wait counts from the lock, and its end never changes", counts_from_lock)
     proved require kept_closes_from
+
+    has_waited = lotteries.all_changes(before.lotteries, (_, earlier, later) => {
+      lottery = later else return true
+      if not lottery.seed.is_revealed() or lottery.plan.audit_seconds is none { return true }
+      earlier is some(was) and was.is_locked and was.closes_from is some(end) and tx.now >= end
+    })
+
+    kept_audit_time = tx.keeps_rule("a seed stays hidden for the whole wait", has_waited)
+    proved require kept_audit_time
 
     only_locks = lotteries.all_changes(before.lotteries, (_, earlier, later) => {
       earlier is some(was)

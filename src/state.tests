@@ -71,6 +71,8 @@ test "a lottery can't be announced with an empty secret, but one that has it can
   var stored = announced()
   stored.edit_lottery(lottery => lottery.seed = Seed(seed.hash_of(""), "tails"))
   expect not is_allowed(State {}, state => state = copy stored)
+
+  stored.edit_lottery(lottery => lottery.plan.audit_seconds = none)
   expect is_allowed(
     stored,
     state => state.edit_lottery(lottery => { expect lottery.seed.reveal_with("") }),
@@ -88,9 +90,9 @@ fn closed(take state: State) -> State {
 }
 
 test "a seed is never replaced or hidden again" {
-  deadline = sample_plan().deadline
-  expect is_allowed(announced(), state => state.close(), at: deadline)
-  expect not is_allowed(closed(announced()), state => state = announced(), at: deadline)
+  (ready, later) = (locked(announced()), sample_plan().deadline + 5s)
+  expect is_allowed(ready, state => state.close(), at: later)
+  expect not is_allowed(closed(copy ready), state => state = copy ready, at: later)
 
   other = each(Seed(seed.hash_of("heads"), "edge"), Seed(seed.hash_of("edge"), "tails"))
   expect not is_allowed(announced(), state => state.edit_lottery(lottery => lottery.seed = other))
@@ -99,6 +101,8 @@ test "a seed is never replaced or hidden again" {
 test "a seed is hidden when it's announced, and until the deadline" {
   deadline = sample_plan().deadline
   expect not is_allowed(announced(), state => state.close(), at: deadline - 1ms)
+  expect not is_allowed(inherited(), state => state.close(), at: deadline - 1ms)
+  expect is_allowed(inherited(), state => state.close(), at: deadline)
   expect not is_allowed(State {}, state => state = closed(announced()), at: deadline)
 }
 
@@ -117,8 +121,8 @@ test "a lottery is locked from its deadline, for good, and that needs no coordin
   expect not is_allowed(announced(), state => state.lock(), at: deadline - 1ms)
   expect not is_allowed(locked(announced()), state => state = announced(), at: deadline)
   expect not is_allowed(
-    announced(),
-    state => state = closed(locked(announced())),
+    inherited(),
+    state => state = closed(locked(inherited())),
     at: deadline,
     role: 0,
   )
@@ -152,13 +156,29 @@ test "the wait counts from the lock, and its end never changes" {
   })
 }
 
+test "a new lottery's seed is hidden until it has been locked for the whole wait" {
+  deadline = sample_plan().deadline
+  expect not is_allowed(announced(), state => state.close(), at: deadline + 1_000h)
+
+  var waiting = announced()
+  waiting.lock(late_by: 3h)
+  expect not is_allowed(waiting, state => state.close(), at: deadline + 3h + 5s - 1us)
+  expect is_allowed(waiting, state => state.close(), at: deadline + 3h + 5s)
+}
+
 fn State.appoint(edit self, name: Str) { @officers.put(("lake", "siaya", name), Officer { name }) }
 
 test "only a coordinator announces, appoints and closes" {
   expect is_allowed(announced(), state => state.appoint("ann"))
   expect not is_allowed(announced(), state => state.appoint("ann"), role: 0)
   expect not is_allowed(State {}, state => state = announced(), role: 0)
-  expect not is_allowed(announced(), state => state.close(), at: sample_plan().deadline, role: 0)
+  expect not is_allowed(inherited(), state => state.close(), at: sample_plan().deadline, role: 0)
+  expect not is_allowed(
+    locked(announced()),
+    state => state.close(),
+    at: sample_plan().deadline + 5s,
+    role: 0,
+  )
 }
 
 fn State.submit(

@@ -49,7 +49,7 @@ class Service:
         """Announces a lottery, whose secret is its title, and submits its profiles. Returns its path."""
         deadline = datetime.now(timezone.utc) + timedelta(seconds=seconds_open)
         announcement = {
-            "plan": {**plan, "deadline": deadline.isoformat()},
+            "plan": {**plan, "deadline": deadline.isoformat(), "audit_seconds": 1},
             "coordinator_commitment": sha256(plan["title"].encode()).hexdigest(),
         }
         path = "/lotteries/" + self.call("POST", "/lotteries", announcement, self.coordinator)["id"]
@@ -67,7 +67,10 @@ class Service:
         return reply
 
     def close_lottery(self, path, plan):
-        self.await_change(path, "stage", "open")
+        locked = self.await_change(path, "stage", "open")
+        closes_from = datetime.strptime(locked["closes_from"], "%Y-%m-%dT%H:%M:%S.%f%z")
+        while datetime.now(timezone.utc) < closes_from:
+            time.sleep(0.1)
         self.call("POST", f"{path}/close", {"coordinator_secret": plan["title"]}, self.coordinator)
 
     def await_draw(self, path, county):
