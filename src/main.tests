@@ -371,6 +371,27 @@ test "the seals that are listed with `awaiting_secret` are final, even if a save
   })
 }
 
+test "a last profile that's slow to save takes nothing from the wait" {
+  with_server(() => {
+    Opened { ann, lottery, siaya, .. } = open_lottery()
+    wait(sample_plan().deadline - Clock.now() - 100ms)
+    set_disk_fault(:slow(2s))
+    times = tasks.map_index(2, i => {
+      if i == 0 { expect submit(ann, siaya, village_at(0)).status() == 201 }
+      var last_without_seal = Clock.now()
+      while anonymous().get("{siaya}/villages").int_at("items.size") == 0 {
+        last_without_seal = Clock.now()
+        wait(50ms)
+      }
+
+      last_without_seal
+    })
+
+    await_lock(lottery)
+    expect closes_from(lottery) >= times[1] + 5s
+  })
+}
+
 test "a clock that's set back doesn't reopen a lottery that awaits its secret" {
   with_server(() => {
     Opened { ann, lottery, siaya, .. } = filled_lottery()
