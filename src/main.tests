@@ -12,7 +12,7 @@ import ./samples { sample_plan, village_at }
 import ./scenes {
   Opened, announce, announcement, await_lock, await_outcome, close, closes_from, filled_lottery,
   log_in_coordinator, new_officer, open_lottery, siaya_villages, sign_up, submit, wait_for_auditors,
-  wait_until, with_server,
+  wait_until, with_old_lottery, with_server,
 }
 import ./seed { hash_of }
 
@@ -352,6 +352,34 @@ test "a profile at the deadline is either refused or drawn, and after the wait o
 
     expect statuses[1..].sorted() == [200, 409]
     expect (statuses[0], await_outcome(siaya).int_at("villages.size")) is (201, 3) | (409, 2)
+  })
+}
+
+test "at an old lottery's deadline, one closing wins, and a last profile is refused or drawn" {
+  with_old_lottery((opened, deadline) => {
+    Opened { coordinator, ann, lottery, siaya } = opened
+    expect close(coordinator, lottery, "open").text_at("error") == "too_early"
+
+    early = each(0ms, 1ms, 1s)
+    wait_until(deadline - early)
+    statuses = simulate(only: [], () => tasks.map_index(3, i => {
+      if i == 0 {
+        return ann.put("{siaya}/villages/e1", json.encode(village_at(400, 101, 30, 70).profile))
+          .status()
+      }
+
+      wait(early)
+      close(coordinator, lottery, "open").status()
+    }))
+
+    expect statuses[1..].sorted() == [200, 409]
+    drawn = await_outcome(siaya)
+    households = drawn.int_at("waves.0.households") + drawn.int_at("waves.1.households")
+    expect (statuses[0], households) is (200, 801) | (409, 800)
+
+    closed = anonymous().get(lottery)
+    expect closed.int_at("method") == 1
+    expect not closed.contains("audit_seconds") and not closed.contains("closes_from")
   })
 }
 

@@ -1,7 +1,9 @@
 // Steps that the tests of the whole server share.
 import json
 import time
-import server/scenarios { Reply, TestClient, anonymous, as_user, becomes_true, wait }
+import server/scenarios {
+  Reply, TestClient, anonymous, as_user, becomes_true, move_clock, start, wait,
+}
 import ./main
 import ./plan { Plan }
 import ./samples { sample_plan, village_at }
@@ -33,8 +35,8 @@ pub fn closes_from(lottery: Str) -> Moment {
   time.parse(anonymous().get(lottery).text_at("closes_from")) else panic("that's a time")
 }
 
-// `wait` rounds down to whole ms.
-pub fn wait_until(moment: Moment) { wait(moment - Clock.now() + 999us) }
+// A scene's time passes in whole ms, and what its clock shows beyond that varies.
+pub fn wait_until(moment: Moment) { wait(moment.round_up(1ms) - Clock.now().round_down(1ms)) }
 
 pub fn await_lock(lottery: Str) {
   expect becomes_true(5s, () => anonymous().get(lottery).text_at("stage") == "awaiting_secret")
@@ -83,6 +85,31 @@ pub fn filled_lottery() -> Opened {
   }
 
   opened
+}
+
+// test/upgraded.py says what these hold.
+const old_files = embed "../test/support/method-1/data/"
+
+// Starts a minute before the deadline of a lottery that was announced before there was a wait.
+// Its secret is "open", and Siaya has eight villages of 100 households.
+pub fn with_old_lottery(scene: fn(Opened, Moment)) {
+  paths = old_files.map(((name, _)) => "data/{name}")
+  var files = List<(Str, [u8])>()
+  for i, path in paths { files.push((path, old_files[i].1)) }
+
+  // A scene's password hashes don't match real ones, so this takes new accounts.
+  new_settings = ["COORDINATOR_NAME=zawadi", "COORDINATOR_PASSWORD=a long phrase"]
+  scenarios.run(main.main, autostart: false, settings: new_settings, files: files, () => {
+    deadline = time.parse("2027-01-08T03:06:34.183804Z") else panic("that's a time")
+    move_clock(deadline - 1m - Clock.now())
+    start([])
+    (coordinator, lottery) =
+      (enter("/login", "zawadi"), "/lotteries/0664863d6c8b988e05668dcf4cb1ace0")
+    siaya = "{lottery}/counties/siaya"
+    expect coordinator.delete("{siaya}/officers/ann").status() == 204
+    ann = new_officer(coordinator, siaya, "new-ann")
+    scene(Opened { coordinator, ann, lottery, siaya }, deadline)
+  })
 }
 
 pub fn await_outcome(county: Str) -> Reply {

@@ -18,7 +18,7 @@ import audit
 
 STORED = Path(__file__).resolve().parent / "support" / "method-1"
 
-shutil.unpack_archive(STORED / "data.zip")
+shutil.copytree(STORED / "data", "data")
 records = [json.loads(line) for line in (STORED / "records.jsonl").read_text().splitlines()]
 assert [record["stage"] for record in records] == ["closed", "awaiting_secret", "awaiting_secret", "open"]
 

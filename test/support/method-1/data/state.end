@@ -1,0 +1,2 @@
+
+4076349122 19496 54 2 5073

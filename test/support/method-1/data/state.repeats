@@ -1,0 +1,1 @@
+äe·¶]bp¼Œ-”ùŠjîeNbYÓÌ”KÛOz/¬ÒùÄ
