@@ -122,8 +122,20 @@ pub fn Groups.deal(self, method: Method, capacities: Capacities, label: Str) -> 
   schedule
 }
 
+// The group of the leader `a` has more villages than that of `b`.
+spec fn Groups.outnumbers(self, a: Size, b: Size) -> Bool {
+  @leader_of.count_of(a) > @leader_of.count_of(b)
+}
+
 // Puts the shuffled leaders in the order in which their groups are dealt.
 fn Groups.arrange(self, edit order: [Size], method: Method, capacities: Capacities) {
+  claim if method == 2 and capacities.min() == capacities.max() {
+    order.sorted((a, b) => @outnumbers(a, b))
+      and keeps_ties(order, old order, (a, b) => @outnumbers(a, b))
+  } else {
+    order == old order
+  }
+
   // Where capacities differ, large groups would fill a small first wave and shut lone villages out.
   if method == 2 and capacities.all(capacity => capacity == capacities[0]) {
     order.sort_by_int(leader => -@loads[leader].villages)

@@ -40,6 +40,11 @@ pub fn view_of(id: Str, lottery: Lottery) -> LotteryView {
     every moment: Moment { not lottery.takes_profiles(moment) }
   }
 
+  // The terms that are shown are those that it's closed and drawn on.
+  claim result.plan == lottery.plan
+    and result.method == lottery.method
+    and result.closes_from == lottery.closes_from
+
   LotteryView {
     id,
     stage: lottery.stage(),

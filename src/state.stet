@@ -39,8 +39,15 @@ pub fn Lottery.takes_profiles(self, now: Moment) -> Bool {
 }
 
 pub fn Lottery.lock(edit self, now: Moment) {
+  // However late the lock is, auditors get the whole wait after it, and no more.
+  claim if @plan.audit_seconds is some(wait) {
+    every moment: Moment {
+      @waits_for_auditors(moment) == (moment < now + Duration.from_seconds(wait))
+    }
+  }
+
   @is_locked = true
-  @closes_from = @plan.audit_seconds.map(seconds => now + Duration.from_seconds(seconds))
+  if @plan.audit_seconds is some(seconds) { @closes_from = now + Duration.from_seconds(seconds) }
 }
 
 // A lottery that was announced without a wait owes none.
