@@ -76,18 +76,21 @@ A plan may have 47 counties, each with 24 waves, 5,000 villages and 100,000 sche
 - In a draw, each village is in exactly one wave. A group is just the villages that chains of nearby pairs join, and those with the same `group` share a wave.
 - Every schedule is checked against the capacities and the balance limits, exactly and on its true totals. It's kept if it passes, and only then.
 - There's no draw only if the reason given is true. With the spare capacity above, no schedule is discarded for lack of room.
+- Method 2 puts the shuffled groups in order of their number of villages, most first, and keeps the order of ties. Where capacities differ, and in method 1, the order is left as it is.
 - The waves are those of the kept schedule that the seed's roll picks. `schedules_kept` and `times_first` count the kept schedules.
 
-These stop at the distance formula, the dice, and which wave a group is dealt to. So they don't show that the draw is fair. And `no_schedule_kept` means that none of the generated schedules qualified, not that none could.
+These stop at the distance formula, the dice, and the loop that takes the groups in that order and picks each one's wave. So they don't show that the draw is fair. And `no_schedule_kept` means that none of the generated schedules qualified, not that none could.
 
-**What's stored and shown** (src/publishing.stet and results.stet)
-- A stored outcome is that draw, made from the stored plan and seed and all of the county's stored profiles. The draw's inputs are compared with the stored ones at each save, and only the state's own module can add an outcome.
+**What's stored and shown** (src/publishing.stet, results.stet and lotteries.stet)
+- A lottery shows its stored plan, method and `closes_from`.
+- A stored outcome is that draw, made from the stored plan, method and seed and all of the county's stored profiles. The draw's inputs are compared with the stored ones at each save, and only the state's own module can add an outcome.
 - The reply has all of the stored outcome, and each chance is rounded to the nearest millionth.
 
 **Every route and job** (src/state.stet). Each of these is also checked on every save.
 - Only a coordinator announces, appoints, dismisses and closes.
-- No lottery is announced with an empty secret.
-- A plan and a seed never change. A seed is revealed once, no earlier than the deadline, by the secret that was committed to.
+- A new lottery has a wait and method 2, and its coordinator's secret isn't empty.
+- A plan, a method and a seed never change. A seed is revealed once, no earlier than the deadline, by the secret that was committed to.
+- If a plan has a wait, the lock sets `closes_from` to its own time plus that wait, and nothing else sets or changes it. The seed is revealed only after the lock, and no earlier than `closes_from`.
 - No profile changes once the server's clock reaches the deadline. Nor does one, whatever the clock says, once the lottery is no longer shown as `open`.
 - No outcome is replaced or removed.
 - Only a county's officers change its profiles, and never those of a colleague who still serves.
@@ -95,7 +98,7 @@ These stop at the distance formula, the dice, and which wave a group is dealt to
 
 **What's accepted** (src/profiles.stet and lotteries.stet)
 - A submission or a withdrawal that keeps those rules is accepted, unless the code is taken or there's nothing to withdraw. The profile is stored as it was sent. The quota or a full disk can still refuse the save.
-- From the deadline on, the right secret closes a lottery.
+- From `closes_from` on, the right secret closes a lottery. If it has no wait, that's from its deadline on.
 
 **What's hidden until closing** (src/access.stet, profiles.stet and privacy.stet)
 - A stored profile is opened only for its own officer, and the list of villages has no profiles or salts.
@@ -113,10 +116,12 @@ The proofs trust the server library's sign-in and storage. Those about a reply o
 - The dice, the dealing, the seals and the hashes follow [the method](audit/METHOD.md): the audit, which shares no code with the service, gets the same answers. Villages go first as often as their chances say.
 - Handlers pass on the real caller and request, and closing starts every county's draw. It survives races, crashes and disk faults.
 - A lottery moves to `awaiting_secret` at its deadline, or at the next start, and by then its last profile is saved.
+- Closing too early gets `too_early` whatever the secret, and a plan that gives no wait gets a day.
+- Lotteries that the earlier build stored, at each stage, show method 1 and no wait, close as they did, and pass the audit with the records taken then.
 - Whoever can sign up can be appointed.
-- With a record from `awaiting_secret`, the audit notices a changed plan, profile or draw, a seal that could stand for two profiles, and a village that's listed twice.
+- With a record from `awaiting_secret`, the audit notices a changed plan, method, profile or draw, an unknown method, a seal that could stand for two profiles, and a village that's listed twice.
 - No route gives away a profile, a salt or the service's secret before closing. Two servers that differ only in those are sent the same reads and writes on every route, and their replies are compared, apart from ids, cursors, dates and the public hashes.
 - Generated requests break no rule and get no 500, in lotteries that are open, ready to close and closed.
 
 ### Not covered
-Profiles aren't encrypted on the server's disk, so its operator could read them, and could foresee the draw if the coordinator's secret is shared or can be guessed. An empty secret is refused at announcement, but no other weak secret can be detected. An audit without a record from `awaiting_secret` can't show that no profile was swapped. Nothing checks what a reply's timing gives away, that a profile is truthful, or that one village wasn't entered under two codes.
+Profiles aren't encrypted on the server's disk, and its operator is trusted not to read it. One who did could also foresee the draw if the coordinator's secret is shared or can be guessed. An empty secret is refused at announcement, but no other weak secret can be detected. An audit without a record from `awaiting_secret` can't show that no profile was swapped. The wait goes by the server's clock, and includes the time that the lock takes to save, so a very short one may leave no time for a record. Nothing checks what a reply's timing gives away, that a profile is truthful, or that one village wasn't entered under two codes. NOTES.md has the other limits that the owner has accepted.
