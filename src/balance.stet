@@ -52,37 +52,91 @@ pub spec fn meets_plan(waves: [Totals], capacities: Capacities, limits: Limits) 
 }
 
 spec fn is_not_far_above(a: Totals, b: Totals, limits: Limits) -> Bool {
-  both = a.households * b.households
-  more_poor = a.poor_households * b.households - b.poor_households * a.households
-  more_phones = a.phone_households * b.households - b.phone_households * a.households
-  is_at_most(a.households - b.households, a.households, limits.size_gap)
-    and is_at_most(more_poor, both, limits.poverty_gap)
-    and is_at_most(more_phones, both, limits.phone_gap)
+  not is_much_larger(a, b, limits)
+    and not is_much_poorer(a, b, limits)
+    and not has_many_more_phones(a, b, limits)
 }
 
-// An empty wave is never acceptable, since it has no shares to compare.
+spec fn is_much_larger(a: Totals, b: Totals, limits: Limits) -> Bool {
+  not is_at_most(a.households - b.households, a.households, limits.size_gap)
+}
+
+spec fn is_much_poorer(a: Totals, b: Totals, limits: Limits) -> Bool {
+  more_poor = a.poor_households * b.households - b.poor_households * a.households
+  not is_at_most(more_poor, a.households * b.households, limits.poverty_gap)
+}
+
+spec fn has_many_more_phones(a: Totals, b: Totals, limits: Limits) -> Bool {
+  more_phones = a.phone_households * b.households - b.phone_households * a.households
+  not is_at_most(more_phones, a.households * b.households, limits.phone_gap)
+}
+
+// Why a schedule is discarded. An empty wave is never acceptable, since it has no shares to
+// compare.
+pub type Fault = no_room | empty_wave | size_gap | poverty_gap | phone_gap
+
+// Returns the first fault, in that order, that the waves have anywhere.
+pub fn first_fault(waves: [Totals], capacities: Capacities, limits: Limits) -> Fault? {
+  require waves.size == capacities.size
+  claim (result is none) == meets_plan(waves, capacities, limits)
+  claim if any wave, totals in waves { totals.villages > capacities[wave] } {
+    result is some(:no_room)
+  } else if any totals in waves { totals.villages == 0 } {
+    result is some(:empty_wave)
+  } else if any a in waves {
+    any b in waves { is_much_larger(a, b, limits) }
+  } {
+    result is some(:size_gap)
+  } else if any a in waves {
+    any b in waves { is_much_poorer(a, b, limits) }
+  } {
+    result is some(:poverty_gap)
+  } else if any a in waves {
+    any b in waves { has_many_more_phones(a, b, limits) }
+  } {
+    result is some(:phone_gap)
+  } else {
+    result is none
+  }
+
+  for wave, totals in waves {
+    if totals.villages > capacities[wave] { return :no_room }
+  }
+
+  if waves.any(totals => totals.villages == 0) { return :empty_wave }
+  if waves.any(a => waves.any(b => exceeds_size_gap(a, b, limits))) { return :size_gap }
+  if waves.any(a => waves.any(b => exceeds_poverty_gap(a, b, limits))) { return :poverty_gap }
+  if waves.any(a => waves.any(b => exceeds_phone_gap(a, b, limits))) { return :phone_gap }
+  none
+}
+
 pub fn is_acceptable(waves: [Totals], capacities: Capacities, limits: Limits) -> Bool {
   require waves.size == capacities.size
   claim result == meets_plan(waves, capacities, limits)
 
-  for wave, totals in waves {
-    if totals.villages == 0 or totals.villages > capacities[wave] { return false }
-  }
-
-  waves.all(a => waves.all(b => are_similar(a, b, limits)))
+  first_fault(waves, capacities, limits) is none
 }
 
-fn are_similar(a: Totals, b: Totals, limits: Limits) -> Bool {
-  claim result == (is_not_far_above(a, b, limits) and is_not_far_above(b, a, limits))
+fn exceeds_size_gap(a: Totals, b: Totals, limits: Limits) -> Bool {
+  claim result == is_much_larger(a, b, limits)
+
+  exceeds(a.households - b.households, a.households, limits.size_gap)
+}
+
+fn exceeds_poverty_gap(a: Totals, b: Totals, limits: Limits) -> Bool {
+  claim result == is_much_poorer(a, b, limits)
 
   (size_a, size_b) = (i128(a.households), i128(b.households))
-  poverty_gap = a.poor_households * size_b - b.poor_households * size_a
-  phone_gap = a.phone_households * size_b - b.phone_households * size_a
-  is_within(size_a - size_b, max(size_a, size_b), limits.size_gap)
-    and is_within(poverty_gap, size_a * size_b, limits.poverty_gap)
-    and is_within(phone_gap, size_a * size_b, limits.phone_gap)
+  gap = a.poor_households * size_b - b.poor_households * size_a
+  exceeds(gap, size_a * size_b, limits.poverty_gap)
 }
 
-fn is_within(gap: i128, whole: i128, limit: Percent) -> Bool {
-  max(gap, -gap) * 10_000 <= limit.units * whole
+fn exceeds_phone_gap(a: Totals, b: Totals, limits: Limits) -> Bool {
+  claim result == has_many_more_phones(a, b, limits)
+
+  (size_a, size_b) = (i128(a.households), i128(b.households))
+  gap = a.phone_households * size_b - b.phone_households * size_a
+  exceeds(gap, size_a * size_b, limits.phone_gap)
 }
+
+fn exceeds(gap: i128, whole: i128, limit: Percent) -> Bool { gap * 10_000 > limit.units * whole }

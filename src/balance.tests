@@ -50,3 +50,21 @@ test "the largest waves are compared exactly" {
   expect is_acceptable([full, wave_of(half, half)], [capacity, capacity], limits)
   expect not is_acceptable([full, wave_of(half, half - 1)], [capacity, capacity], limits)
 }
+
+test "the fault is the first that the waves have anywhere, whatever their order" {
+  limits = Limits { size_gap: 10, poverty_gap: 5, phone_gap: 5 }
+  worse_and_worse: List<(Totals, Fault?)> = [
+    (wave_of(100), none),
+    (wave_of(100, phones: 6), :phone_gap),
+    (wave_of(100, poor: 6), :poverty_gap),
+    (wave_of(89), :size_gap),
+    (Totals { ..wave_of(0), villages: 0 }, :empty_wave),
+    (Totals { ..wave_of(100), villages: 2 }, :no_room),
+  ]
+
+  var waves = List<Totals>()
+  for (wave, fault) in worse_and_worse {
+    waves.insert(each(0..waves.size + 1), wave)
+    expect first_fault(waves, List.filled(waves.size, 1), limits) == fault
+  }
+}
