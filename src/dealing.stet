@@ -8,6 +8,22 @@ import ./village { Village, are_leaders, find_leaders }
 // A version of audit/METHOD.md. They differ only in the order in which groups are dealt.
 pub type Method = Int where 1 <= it <= 2
 
+// The order in which groups take their turns.
+pub type Order = largest_first | shuffled
+
+// Returns the order for each try that a method makes with these capacities.
+pub fn orders_to_try(method: Method, capacities: Capacities) -> List<Order> {
+  claim if method == 2 and capacities.min() == capacities.max() {
+    result is [:largest_first]
+  } else {
+    result is [:shuffled]
+  }
+
+  // Where capacities differ, large groups would fill a small first wave and shut lone villages out.
+  if method == 1 or capacities.any(capacity => capacity != capacities[0]) { return [:shuffled] }
+  [:largest_first]
+}
+
 data Load { villages: Size = 0, households: Size = 0 }
 
 // A group goes by its leader's position. The other positions in `loads` are unused.
@@ -51,13 +67,21 @@ pub fn Groups.new(villages: [Village], meters: Meters) -> Groups {
   Groups { leader_of, leaders, loads }
 }
 
+// How many villages the largest group has.
+pub fn Groups.largest(self) -> Size {
+  claim every leader in @leader_of { @leader_of.count_of(leader) <= result }
+  claim result == 0 or any leader in @leader_of { @leader_of.count_of(leader) == result }
+
+  @leaders.map(leader => @loads[leader].villages).max() else 0
+}
+
 // Returns each village's wave in the schedule for `label`, or none if a group was left with no
 // room.
 //
 // Each group in turn goes to the wave that has the fewest households so far, of those with room
 // for it. A uniform choice of wave would seldom give similar sizes, and a failed draw can't be
 // tried again.
-pub fn Groups.deal(self, method: Method, capacities: Capacities, label: Str) -> List<Size>? {
+pub fn Groups.deal(self, turns: Order, capacities: Capacities, label: Str) -> List<Size>? {
   claim if result is some(schedule) {
     schedule.size == @leader_of.size
       and every wave in schedule { wave < capacities.size }
@@ -77,7 +101,7 @@ pub fn Groups.deal(self, method: Method, capacities: Capacities, label: Str) -> 
 
   var dice = Dice(label), order = copy @leaders
   dice.shuffle(edit order)
-  @arrange(edit order, method, capacities)
+  @arrange(edit order, turns)
 
   // Ties are broken in a shuffled order, so that being the first wave makes no difference.
   var waves = List<Size>.filled_by(capacities.size, wave => wave)
@@ -128,18 +152,15 @@ spec fn Groups.outnumbers(self, a: Size, b: Size) -> Bool {
 }
 
 // Puts the shuffled leaders in the order in which their groups are dealt.
-fn Groups.arrange(self, edit order: [Size], method: Method, capacities: Capacities) {
-  claim if method == 2 and capacities.min() == capacities.max() {
+fn Groups.arrange(self, edit order: [Size], turns: Order) {
+  claim if turns is :largest_first {
     order.sorted((a, b) => @outnumbers(a, b))
       and keeps_ties(order, old order, (a, b) => @outnumbers(a, b))
   } else {
     order == old order
   }
 
-  // Where capacities differ, large groups would fill a small first wave and shut lone villages out.
-  if method == 2 and capacities.all(capacity => capacity == capacities[0]) {
-    order.sort_by_int(leader => -@loads[leader].villages)
-  }
+  if turns is :largest_first { order.sort_by_int(leader => -@loads[leader].villages) }
 }
 
 fn lightest_with_room(waves: [Size], dealt: [Load], capacities: Capacities, group: Load) -> Size? {

@@ -1,8 +1,11 @@
 // One county's draw, which depends on nothing but the plan, the method, the profiles and the seed.
-import ./balance { Totals, describes, meets_plan }
-import ./dealing { Groups, Method }
+part tries
+
+import server/store
+import ./balance { Fault, Totals, describes, first_fault, meets_plan }
+import ./dealing { Groups, Method, Order, orders_to_try }
 import ./dice { first_roll }
-import ./plan { Code, County, Plan }
+import ./plan { Capacities, Code, County, Limits, Meters, Plan }
 import ./village { Village, are_leaders, keeps_neighbors_together, splits_neighbors }
 
 // `villages` is in the order of their codes.
@@ -25,48 +28,50 @@ pub data Draw {
 pub type NoDraw = too_few_villages | too_many_villages | no_schedule_kept
 pub type Outcome = drawn(Draw) | no_draw(NoDraw)
 
-spec fn Draw.schedule(self) -> [Size] { @placements.map(placement => placement.wave) }
+// An outcome, and the tries that led to it.
+pub data Report { outcome: Outcome, tries: List<Try> }
 
-// The numbers of the schedules that are kept, among the first `count`.
-spec fn Inputs.kept_numbers(self, groups: Groups, count: Size) -> [Int] {
-  range_list(0, count).filter(number => @try_schedule(groups, number) is not none)
+// Earlier builds saved only the outcome, and their lotteries never show any tries.
+pub Report is store.Row {
+  version = 2
+  fn upgrade(take outcome: Outcome) -> Report { Report { outcome, tries: [] } }
 }
 
-// How many of those have the village at `i` in the first wave.
-spec fn Inputs.times_first(self, groups: Groups, count: Size, i: Int) -> Int {
-  range_list(0, count).count(number => {
-    @try_schedule(groups, number) is some(candidate) and candidate.schedule.get(i) == 0
+spec fn Draw.schedule(self) -> [Size] { @placements.map(placement => placement.wave) }
+
+// Lists the tries that the county may need, in order.
+fn Inputs.setups(self) -> List<Setup> {
+  if not (@county.capacities.size <= @villages.size <= @county.capacities.sum()) { return [] }
+
+  orders_to_try(@method, @county.capacities).map(order => Setup {
+    order,
+    nearby_meters: @plan.nearby_meters,
+    capacities: @county.capacities,
+    limits: @plan.limits,
   })
 }
 
-pub fn Inputs.draw_county(self) -> Outcome {
+pub fn Inputs.draw_county(self) -> Report {
   // Every village lands in exactly one wave.
-  claim if result is :drawn(draw) {
+  claim if result.outcome is :drawn(draw) {
     draw.placements.size == @villages.size and every i, placement in draw.placements {
       placement.code == @villages[i].code and placement.wave < @county.capacities.size
     }
   }
 
   // Nearby villages start in the same wave.
-  claim if result is :drawn(draw) {
+  claim if result.outcome is :drawn(draw) {
     keeps_neighbors_together(@villages, @plan.nearby_meters, draw.schedule())
   }
 
   // The waves' totals are true, and they meet the capacities and the balance limits.
-  claim if result is :drawn(draw) {
+  claim if result.outcome is :drawn(draw) {
     meets_plan(draw.waves, @county.capacities, @plan.limits)
       and every wave, totals in draw.waves { describes(totals, @villages, draw.schedule(), wave) }
   }
 
-  // A village's group is named for the first village that a chain of nearby pairs joins it to.
-  claim if result is :drawn(draw) {
-    leader_of = Groups(@villages, @plan.nearby_meters).leader_of
-    are_leaders(@villages, @plan.nearby_meters, leader_of)
-      and every i, leader in leader_of { draw.placements[i].group == @villages[leader].code }
-  }
-
   // Villages that are shown in the same group share a wave.
-  claim if result is :drawn(draw) and @villages.all_distinct(village => village.code) {
+  claim if result.outcome is :drawn(draw) and @villages.all_distinct(village => village.code) {
     every a in draw.placements {
       every b in draw.placements {
         if a.group == b.group { a.wave == b.wave }
@@ -74,34 +79,30 @@ pub fn Inputs.draw_county(self) -> Outcome {
     }
   }
 
-  // There's no draw only if its reason is true, so one is issued whenever a schedule is kept.
-  claim (result is :no_draw(:too_few_villages)) == (@villages.size < @county.capacities.size)
-  claim (result is :no_draw(:too_many_villages)) == (@villages.size > @county.capacities.sum())
-  claim if result is :no_draw(:no_schedule_kept) {
-    @kept_numbers(Groups(@villages, @plan.nearby_meters), @plan.schedules).is_empty()
+  // The tries are made in order, and none is left out. Only a draw's last try keeps enough.
+  claim result.tries.size <= @setups().size and every i, found in result.tries {
+    found == @attempt(@setups()[i]).found
+      and (found.kept >= 1) == (result.outcome is :drawn(_) and i == result.tries.size - 1)
   }
 
-  // The waves are those of the kept schedule that the seed's roll picks, out of all that were kept.
-  claim if result is :drawn(draw) {
-    groups = Groups(@villages, @plan.nearby_meters)
-    kept = @kept_numbers(groups, @plan.schedules)
-    draw.kept == kept.size
-      and draw.kept >= 1
-      and draw.chosen == kept[first_roll("{@seed}/{@county.code}/choice", draw.kept)]
-      and @try_schedule(groups, draw.chosen) is some(chosen)
-      and chosen.schedule == draw.schedule()
+  // A draw comes from that try alone, and there's no draw only once every try has been made.
+  claim match result.outcome {
+    :drawn(draw) =>
+      @setups().get(result.tries.size - 1) is some(last) and @attempt(last).draw == draw
+    :no_draw(_) => result.tries.size == @setups().size
   }
 
-  // A village's chance counts the kept schedules that have it in the first wave.
-  claim if result is :drawn(draw) {
-    groups = Groups(@villages, @plan.nearby_meters)
-    every i, placement in draw.placements {
-      placement.times_first == @times_first(groups, @plan.schedules, i)
-    }
+  // The reason for no draw is true.
+  claim (result.outcome is :no_draw(:too_few_villages))
+    == (@villages.size < @county.capacities.size)
+  claim (result.outcome is :no_draw(:too_many_villages))
+    == (@villages.size > @county.capacities.sum())
+  claim if result.outcome is :no_draw(:no_schedule_kept) {
+    every found in result.tries { found.kept == 0 }
   }
 
   // No village goes first with a count of none, or has to wait when its count made it certain.
-  claim if result is :drawn(draw) {
+  claim if result.outcome is :drawn(draw) {
     every placement in draw.placements {
       if placement.wave == 0 {
         0 < placement.times_first <= draw.kept
@@ -112,77 +113,22 @@ pub fn Inputs.draw_county(self) -> Outcome {
   }
 
   // So the check at saving never leaves a county waiting for good.
-  claim @allow(result)
+  claim @allow(result.outcome)
 
-  if @villages.size < @county.capacities.size { return :no_draw(:too_few_villages) }
-  if @villages.size > @county.capacities.sum() { return :no_draw(:too_many_villages) }
-
-  groups = Groups(@villages, @plan.nearby_meters)
-  var kept = List<Size>(), times_first = List<Size>.filled(@villages.size, 0)
-  for number in 0..@plan.schedules {
-    invariant kept.map(it => Int(it)) == @kept_numbers(groups, number)
-    invariant every i, times in times_first { times == @times_first(groups, number, i) }
-    invariant every times in times_first { times <= kept.size }
-    invariant every earlier in kept {
-      @try_schedule(groups, earlier) is some(candidate) and every i, times in times_first {
-        if candidate.schedule.get(i) == 0 { times > 0 } else { times < kept.size }
-      }
-    }
-
-    candidate = @try_schedule(groups, number) else continue
-    kept.push(number)
-    count_first_wave(edit times_first, candidate.schedule)
+  var tries = List<Try>()
+  for setup in @setups() {
+    attempt = @attempt(setup)
+    tries.push(attempt.found)
+    if attempt.draw is some(draw) { return Report { outcome: :drawn(draw), tries } }
   }
 
-  if kept.is_empty() { return :no_draw(:no_schedule_kept) }
-
-  // The kept schedules could take gigabytes, so the chosen one is generated again.
-  chosen = kept[first_roll("{@seed}/{@county.code}/choice", kept.size)]
-  Candidate { schedule, waves } =
-    @try_schedule(groups, chosen) else panic("a number always gives the same schedule")
-
-  placements = List.filled_by(@villages.size, i => Placement {
-    code: @villages[i].code,
-    group: @villages[groups.leader_of[i]].code,
-    wave: schedule[i],
-    times_first: times_first[i],
-  })
-
-  :drawn(Draw { kept: kept.size, chosen, waves, placements })
+  Report { outcome: :no_draw(@reason_for_no_draw(tries)), tries }
 }
 
-fn count_first_wave(edit times_first: [Size], schedule: [Size]) {
-  require schedule.size == times_first.size
-  claim every i, wave in schedule {
-    times_first[i] == (old times_first)[i] + if wave == 0 { 1 } else { 0 }
-  }
-
-  for i, wave in schedule {
-    if wave == 0 { times_first[i] += 1 }
-  }
-}
-
-data Candidate { schedule: List<Size>, waves: List<Totals> }
-
-// Generates the schedule with this number, and returns it if it's one to keep.
-fn Inputs.try_schedule(self, groups: Groups, number: Size) -> Candidate? {
-  // No schedule that meets the plan is discarded.
-  claim match groups.deal(@method, @county.capacities, "{@seed}/{@county.code}/{number}") {
-    none => result is none
-    some(schedule) => {
-      waves = balance.add_up(@villages, schedule, @county.capacities.size)
-      if meets_plan(waves, @county.capacities, @plan.limits) {
-        result == Candidate { schedule, waves }
-      } else {
-        result is none
-      }
-    }
-  }
-
-  schedule = try groups.deal(@method, @county.capacities, "{@seed}/{@county.code}/{number}")
-  waves = balance.add_up(@villages, schedule, @county.capacities.size)
-  if not balance.is_acceptable(waves, @county.capacities, @plan.limits) { return none }
-  Candidate { schedule, waves }
+fn Inputs.reason_for_no_draw(self, tries: [Try]) -> NoDraw {
+  if @villages.size < @county.capacities.size { return :too_few_villages }
+  if tries.is_empty() { return :too_many_villages }
+  :no_schedule_kept
 }
 
 // Checks an outcome without generating any schedule. It doesn't look at the groups' names,

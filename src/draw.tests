@@ -10,7 +10,7 @@ fn outcome_of(
   method: Method = 2,
 ) -> Outcome {
   (plan, county) = (Plan { ..sample_plan(), limits }, County { code: "siaya", capacities })
-  Inputs { plan, method, county, villages, seed }.draw_county()
+  Inputs { plan, method, county, villages, seed }.draw_county().outcome
 }
 
 fn Outcome.issued(self) -> Draw {
@@ -92,7 +92,7 @@ fn draw_groups(
   schedules: Int,
   method: Method,
   seed: Str,
-) -> Outcome {
+) -> Report {
   var villages = List<Village>()
   for group, size in sizes {
     profile = village_at(group * 100, 100, poor: 30, phones: 70).profile
@@ -114,7 +114,7 @@ fn draw_groups(
 
 fn kept_of_twelve_large_groups(seed: Str) -> Int {
   sizes = List.filled(12, 10) + List.filled(24, 1)
-  draw_groups(sizes, List.filled(12, 12), 1_000, 2, seed).issued().kept
+  draw_groups(sizes, List.filled(12, 12), 1_000, 2, seed).outcome.issued().kept
 }
 
 expect kept_of_twelve_large_groups(hash_of("ab")) == 1_000
@@ -124,7 +124,7 @@ test "when each wave has room for one large group, every schedule is kept" (secr
 }
 
 fn draw_siaya(method: Method, capacities: Capacities) -> Draw {
-  draw_groups([3, 2, 1, 1, 1], capacities, 20, method, hash_of("ab")).issued()
+  draw_groups([3, 2, 1, 1, 1], capacities, 20, method, hash_of("ab")).outcome.issued()
 }
 
 fn Draw.first_wave(self) -> List<Code> { @placements.filter(it => it.wave == 0).map(it => it.code) }
@@ -141,4 +141,15 @@ test "the same example, with capacities that differ or by method 1" {
   expect (draw.kept, draw.chosen) == (13, 8)
   expect draw.first_wave() == ["a1", "a2", "a3", "e1"]
   expect draw.placements.map(it => it.times_first) == [6, 6, 6, 7, 7, 8, 5, 7]
+}
+
+test "a try counts the schedules that it discards, by why" {
+  for (capacity, discarded) in [(3, Discarded { no_room: 20 }), (5, Discarded { empty_wave: 20 })] {
+    expect draw_groups([5], [capacity, capacity], 20, 1, "seed").tries
+      == [Try { order: :shuffled, largest_group: 5, kept: 0, discarded }]
+  }
+
+  expect draw_groups([2, 3], [5, 5], 20, 2, "seed").tries == [
+    Try { order: :largest_first, largest_group: 3, kept: 0, discarded: Discarded { size_gap: 20 } },
+  ]
 }

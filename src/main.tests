@@ -561,7 +561,7 @@ test "whatever fails during closing, the draw is the one that the announced seed
       seed: seed_text,
     }
 
-    expect inputs.draw_county() is :drawn(expected)
+    expect inputs.draw_county().outcome is :drawn(expected)
       and expected.chosen == drawn.int_at("chosen_schedule")
   })
 }

@@ -81,7 +81,7 @@ pub fn State.publish(edit self, id: Str, county: Str, finished: Finished) {
     panic("nothing that a draw reads changes after the reveal")
   }
 
-  @outcomes.insert((id, county), finished.outcome)
+  @outcomes.insert((id, county), finished.report)
 }
 
 // An outcome can't be taken back, so it's also checked as it's saved, whatever made it.

@@ -88,7 +88,7 @@ pub fn outcome_in(state: State, id: Str, county: Str) -> OutcomeView {
     == (state.lotteries.row(id) is some(lottery)
       and lottery.plan.counties.any(it => it.code == county))
   claim if succeeds {
-    match state.outcomes.row((id, county)) {
+    match state.outcomes.row((id, county))?.outcome {
       none => result is :pending
       some(:no_draw(reason)) => result is :no_draw(shown) and shown.reason == reason
       some(:drawn(draw)) => result is :drawn(shown) and shown == view_of(draw)
@@ -96,7 +96,7 @@ pub fn outcome_in(state: State, id: Str, county: Str) -> OutcomeView {
   }
 
   _ = error.found(state.lottery_with_county(id, county))
-  match state.outcomes.get((id, county)) {
+  match state.outcomes.get((id, county))?.outcome {
     none => :pending
     some(:no_draw(reason)) => :no_draw(NoDrawView { reason })
     some(:drawn(draw)) => :drawn(view_of(draw))

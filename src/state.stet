@@ -5,7 +5,7 @@ import server/saved_state { Tx }
 import server/store
 import ./access
 import ./dealing { Method }
-import ./draw { Inputs, Outcome }
+import ./draw { Inputs, Outcome, Report }
 import ./envelope { Envelope, VillageKey }
 import ./finished { Finished }
 import ./plan { Plan, max_villages_per_county }
@@ -87,7 +87,7 @@ pub type State {
   pub envelopes: store.Table<VillageKey, Envelope, store.InMemory, EnvelopeIndexes> = store.Table(),
 
   // By lottery and county. Only `publish` adds to it.
-  pub readonly outcomes: store.Table<(Text, Text), Outcome> = store.Table(),
+  pub readonly outcomes: store.Table<(Text, Text), Report> = store.Table(),
 }
 
 pub State is store.Tables
@@ -261,8 +261,8 @@ pub State is saved_state.Stored {
     proved require kept_outcomes
 
     outcomes_fit = outcomes.all_changes(before.outcomes, ((id, county), _, later) => {
-      outcome = later else return true
-      after.may_publish(id, county, outcome)
+      report = later else return true
+      after.may_publish(id, county, report.outcome)
     })
 
     tx.guard_rule(

@@ -288,7 +288,7 @@ fn draw_of(villages: [Village], schedule: [Size]) -> Draw {
 }
 
 fn may_save(before: State, outcome: Outcome, county: Str = "siaya") -> Bool {
-  is_allowed(before, state => state.outcomes.put(("lake", county), outcome))
+  is_allowed(before, state => state.outcomes.put(("lake", county), Report { outcome, tries: [] }))
 }
 
 fn may_issue(villages: [Village], schedule: [Size]) -> Bool {
@@ -346,7 +346,7 @@ test "an outcome is final, even if it's that there's no draw" {
   expect may_save(done, second)
 
   first = each(Outcome.drawn(draw_of(pair, [0, 1])), Outcome.no_draw(:no_schedule_kept))
-  done.outcomes.put(("lake", "siaya"), first)
+  done.outcomes.put(("lake", "siaya"), Report { outcome: first, tries: [] })
   expect not may_save(done, second)
   expect not is_allowed(done, state => state.outcomes.remove(("lake", "siaya")))
 }
