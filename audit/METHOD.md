@@ -2,7 +2,7 @@
 
 This is all that you need to redo a draw. audit.py follows it. Text is UTF-8, a hash is SHA-256, and a hash that's used as text is in lower-case hex.
 
-There are two methods, which differ only in step 3. Follow the one that the lottery shows as `method`. Where a lottery or a record gives none, it's 1. Don't confirm a lottery whose method is any other, or isn't the one in your record.
+There are three methods. Follow the one that the lottery shows as `method`. Where a lottery or a record gives none, it's 1. Don't confirm a lottery whose method is any other, or isn't the one in your record.
 
 ## Before closing
 - **Commitments.** `service_commitment` and `coordinator_commitment` are the hashes of two secrets. They're published with the plan.
@@ -19,6 +19,7 @@ The **seed** is the hash of the service's secret followed by the coordinator's. 
 3. **Generate** schedules 0 to `schedules` − 1. For schedule N, take the dice labeled `SEED/COUNTY/N`. Shuffle the groups, and then the waves. Give each group in turn to the wave that has the fewest households so far, of those with room for the whole group. A tie goes to the earliest in the shuffled order. If no wave has room, discard the schedule.
    - In **method 1**, the groups take their turns in their shuffled order.
    - In **method 2**, if the county's capacities are all equal, the groups with the most villages go first, and those with equally many keep their shuffled order. If the capacities differ, it's the same as method 1.
+   - **Method 3** tries method 2's order (`largest_first`) where the capacities are equal, and then, unless that keeps a schedule, method 1's (`shuffled`). It lists these as `tries`.
 4. **Keep** a schedule if no wave is empty, and for every two waves, in exact arithmetic:
    - their households differ by at most `size_gap` percent of the larger number,
    - their shares of poor households differ by at most `poverty_gap` percentage points,

@@ -16,6 +16,7 @@ from urllib.parse import quote
 from urllib.request import urlopen
 
 COUNTS = ["households", "poor_households", "phone_households"]
+FAULTS = ["no_room", "empty_wave", "size_gap", "poverty_gap", "phone_gap"]
 
 
 class Mismatch(Exception):
@@ -85,16 +86,22 @@ def find_groups(profiles, meters):
 
 def method_of(lottery):
     method = lottery.get("method", 1)
-    require(type(method) is int and method in (1, 2), f"the method {json.dumps(method)} is unknown")
+    require(type(method) is int and method in (1, 2, 3), f"the method {json.dumps(method)} is unknown")
     return method
 
 
-def deal(method, groups, profiles, capacities, rolls):
+def orders_to_try(method, capacities):
+    if method == 1 or len(set(capacities)) > 1:
+        return ["shuffled"]
+    return ["largest_first"] if method == 2 else ["largest_first", "shuffled"]
+
+
+def deal(order, groups, profiles, capacities, rolls):
     """Returns each village's wave and each wave's totals, or None if a group has no room."""
     waves = [dict.fromkeys(["villages"] + COUNTS, 0) for _ in capacities]
     group_order = shuffled(groups, rolls)
     wave_order = shuffled(range(len(capacities)), rolls)
-    if method == 2 and len(set(capacities)) == 1:
+    if order == "largest_first":
         group_order.sort(key=lambda group: -len(group))  # Ties keep their order.
     wave_of = {}
     for group in group_order:
@@ -110,45 +117,47 @@ def deal(method, groups, profiles, capacities, rolls):
     return wave_of, waves
 
 
-def is_balanced(waves, limits):
+def first_fault(waves, limits):
     sizes = [wave["households"] for wave in waves]
     if min(sizes) == 0:
-        return False
+        return "empty_wave"
     shares = {
         "size_gap": [Fraction(size, max(sizes)) for size in sizes],
         "poverty_gap": [Fraction(wave["poor_households"], wave["households"]) for wave in waves],
         "phone_gap": [Fraction(wave["phone_households"], wave["households"]) for wave in waves],
     }
-    return all(100 * (max(shares[gap]) - min(shares[gap])) <= exact(limits[gap]) for gap in shares)
+    for gap in shares:
+        if 100 * (max(shares[gap]) - min(shares[gap])) > exact(limits[gap]):
+            return gap
+    return None
 
 
-def redo_draw(method, plan, county, profiles, seed):
-    """Returns what the county's /draw has to say."""
-    capacities = county["capacities"]
-    if len(profiles) < len(capacities):
-        return {"status": "no_draw", "reason": "too_few_villages"}
-    if len(profiles) > sum(capacities):
-        return {"status": "no_draw", "reason": "too_many_villages"}
-
+def redo_try(order, plan, capacities, profiles, label):
+    """Returns a try's counts, and its draw if it keeps enough schedules."""
     groups = find_groups(profiles, plan["nearby_meters"])
 
     def generate(number):
-        return deal(method, groups, profiles, capacities, dice(f"{seed}/{county['code']}/{number}"))
+        return deal(order, groups, profiles, capacities, dice(f"{label}/{number}"))
 
-    kept, times_first = [], dict.fromkeys(profiles, 0)
+    kept, discarded, times_first = [], dict.fromkeys(FAULTS, 0), dict.fromkeys(profiles, 0)
     for number in range(plan["schedules"]):
         dealt = generate(number)
-        if dealt and is_balanced(dealt[1], plan["limits"]):
+        fault = first_fault(dealt[1], plan["limits"]) if dealt else "no_room"
+        if fault:
+            discarded[fault] += 1
+        else:
             kept.append(number)
             for code, wave in dealt[0].items():
                 times_first[code] += wave == 1
-    if not kept:
-        return {"status": "no_draw", "reason": "no_schedule_kept"}
 
-    chosen = kept[next(dice(f"{seed}/{county['code']}/choice")) % len(kept)]
+    counts = {"largest_group": max(map(len, groups)), "kept": len(kept), "discarded": discarded}
+    if not kept:
+        return counts, None
+
+    chosen = kept[next(dice(f"{label}/choice")) % len(kept)]
     wave_of, waves = generate(chosen)
     group_of = {code: group[0] for group in groups for code in group}
-    return {
+    return counts, {
         "status": "drawn",
         "schedules_kept": len(kept),
         "chosen_schedule": chosen,
@@ -161,6 +170,29 @@ def redo_draw(method, plan, county, profiles, seed):
             "chance_first": int(Fraction(times * 10**6, len(kept)) + Fraction(1, 2)) / 10**6,
         } for code, times in sorted(times_first.items())],
     }
+
+
+def redo_tries(method, plan, county, profiles, seed):
+    """Returns the tries that are made, and the outcome."""
+    capacities = county["capacities"]
+    if len(profiles) < len(capacities):
+        return [], {"status": "no_draw", "reason": "too_few_villages"}
+    if len(profiles) > sum(capacities):
+        return [], {"status": "no_draw", "reason": "too_many_villages"}
+
+    tries = []
+    for order in orders_to_try(method, capacities):
+        counts, draw = redo_try(order, plan, capacities, profiles, f"{seed}/{county['code']}")
+        tries.append({"order": order, **counts})
+        if draw:
+            return tries, draw
+    return tries, {"status": "no_draw", "reason": "no_schedule_kept"}
+
+
+def redo_draw(method, plan, county, profiles, seed):
+    """Returns what the county's /draw has to say."""
+    tries, outcome = redo_tries(method, plan, county, profiles, seed)
+    return {**outcome, "tries": tries} if method == 3 else outcome
 
 
 def get(url):

@@ -21,7 +21,7 @@ fn Outcome.issued(self) -> Draw {
 test "the poor villages are spread over the waves" {
   villages = [village_at(0, poor: 90), village_at(10, poor: 90), village_at(20), village_at(30)]
   limits = Limits { ..no_limits, poverty_gap: 5 }
-  draw = outcome_of(villages, [2, 2], limits, "{each(0..20)}", each(1, 2)).issued()
+  draw = outcome_of(villages, [2, 2], limits, "{each(0..20)}", each(1, 2, 3)).issued()
   expect draw.placements[0].wave != draw.placements[1].wave
   expect draw.kept < sample_plan().schedules
   expect draw.placements[0].times_first + draw.placements[1].times_first == draw.kept
@@ -152,4 +152,12 @@ test "a try counts the schedules that it discards, by why" {
   expect draw_groups([2, 3], [5, 5], 20, 2, "seed").tries == [
     Try { order: :largest_first, largest_group: 3, kept: 0, discarded: Discarded { size_gap: 20 } },
   ]
+}
+
+test "method 3 falls back on the shuffled order, and method 2 doesn't" {
+  (sizes, seed) = ([3, 3, 2, 2, 2], hash_of("ab"))
+  [first, second, third] = [1, 2, 3].map(method => draw_groups(sizes, [7, 7], 20, method, seed))
+    else panic("there are three")
+  expect first.outcome is :drawn(_) and second.outcome == :no_draw(:no_schedule_kept)
+  expect third == Report { outcome: first.outcome, tries: second.tries + first.tries }
 }

@@ -70,7 +70,7 @@ fn announce(coordinator: Staff<Text>, request: Request, new: Announcement) -> Re
     lottery = Lottery {
       plan: Plan { ..new.plan, audit_seconds: new.plan.audit_seconds else default_audit_seconds },
       seed: Seed(new.coordinator_commitment, new_secret()),
-      method: 2,
+      method: 3,
     }
 
     if state.lotteries.has_conflict(id, lottery) {

@@ -63,7 +63,7 @@ test "every lottery is listed in public, and needs a secret of its own" {
   })
 }
 
-test "a new lottery shows method 2 at every stage, and nobody can choose another" {
+test "a new lottery shows method 3 at every stage, and nobody can choose another" {
   with_server(() => {
     coordinator = log_in_coordinator()
     for field in [`"plan":`, `"title":`] {
@@ -73,12 +73,12 @@ test "a new lottery shows method 2 at every stage, and nobody can choose another
 
     announced = coordinator.post("/lotteries", announcement())
     lottery = "/lotteries/{announced.text_at("id")}"
-    expect announced.int_at("method") == 2
-    expect anonymous().get("/lotteries").int_at("items.0.method") == 2
+    expect announced.int_at("method") == 3
+    expect anonymous().get("/lotteries").int_at("items.0.method") == 3
     wait(day)
-    expect anonymous().get(lottery).int_at("method") == 2
+    expect anonymous().get(lottery).int_at("method") == 3
     wait_for_auditors(lottery)
-    expect close(coordinator, lottery).int_at("method") == 2
+    expect close(coordinator, lottery).int_at("method") == 3
   })
 }
 
@@ -87,7 +87,7 @@ test "the wait is a whole number of seconds up to 30 days, and a day if it's lef
     coordinator = log_in_coordinator()
     sample_wait = `,"audit_seconds":5`
     usual = coordinator.post("/lotteries", announcement().replace(sample_wait, ""))
-    expect usual.int_at("plan.audit_seconds") == 86_400 and usual.int_at("method") == 2
+    expect usual.int_at("plan.audit_seconds") == 86_400 and usual.int_at("method") == 3
     expect not usual.contains("closes_from")
 
     for seconds in ["0", "2592001", "1.5", "-1", "null", "1", "2592000"] {
@@ -314,7 +314,7 @@ test "closing publishes each county's waves and chances, or why it has no draw" 
     expect drawn.int_at("villages.0.times_first") + drawn.int_at("villages.2.times_first")
       == drawn.int_at("schedules_kept")
     expect await_outcome("{lottery}/counties/busia").body
-      == `{"status":"no_draw","reason":"too_few_villages"}`
+      == `{"status":"no_draw","reason":"too_few_villages","tries":[]}`
   })
 }
 
@@ -555,7 +555,7 @@ test "whatever fails during closing, the draw is the one that the announced seed
     (plan, seed_text) = (sample_plan(), closed.text_at("revealed.seed"))
     inputs = Inputs {
       plan,
-      method: 2,
+      method: 3,
       county: plan.counties[0],
       villages: siaya_villages(),
       seed: seed_text,

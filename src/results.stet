@@ -8,7 +8,7 @@ import server/jobs
 import server/saved_state { Tx }
 import server/verbs { Verbs }
 import ./balance { Totals }
-import ./draw { Draw, NoDraw }
+import ./draw { Draw, NoDraw, Try }
 import ./finished { Finished }
 import ./plan { Plan }
 import ./state { State, database }
@@ -59,9 +59,10 @@ fn save(edit state: State, edit _tx: Tx, pending: PendingDraw, finished: Finishe
 pub type OutcomeView = pending | drawn(DrawView) | no_draw(NoDrawView)
 OutcomeView is Json { tag = :member("status") }
 
-data NoDrawView { reason: NoDraw }
+data NoDrawView { reason: NoDraw, tries: List<Try>? }
 
 data DrawView {
+  tries: List<Try>?,
   schedules_kept: Int,
   chosen_schedule: Int,
   waves: List<WaveView>,
@@ -88,18 +89,24 @@ pub fn outcome_in(state: State, id: Str, county: Str) -> OutcomeView {
     == (state.lotteries.row(id) is some(lottery)
       and lottery.plan.counties.any(it => it.code == county))
   claim if succeeds {
-    match state.outcomes.row((id, county))?.outcome {
+    match state.outcomes.row((id, county)) {
       none => result is :pending
-      some(:no_draw(reason)) => result is :no_draw(shown) and shown.reason == reason
-      some(:drawn(draw)) => result is :drawn(shown) and shown == view_of(draw)
+      some(report) => {
+        tries = if state.lotteries.row(id)?.method == 3 { some(report.tries) } else { none }
+        match report.outcome {
+          :no_draw(reason) => result is :no_draw(shown) and shown == NoDrawView { reason, tries }
+          :drawn(draw) => result is :drawn(shown) and shown == view_of(draw, tries)
+        }
+      }
     }
   }
 
-  _ = error.found(state.lottery_with_county(id, county))
-  match state.outcomes.get((id, county))?.outcome {
-    none => :pending
-    some(:no_draw(reason)) => :no_draw(NoDrawView { reason })
-    some(:drawn(draw)) => :drawn(view_of(draw))
+  lottery = error.found(state.lottery_with_county(id, county))
+  report = state.outcomes.get((id, county)) else return :pending
+  tries = if lottery.method == 3 { some(report.tries) } else { none }
+  match report.outcome {
+    :no_draw(reason) => :no_draw(NoDrawView { reason, tries })
+    :drawn(draw) => :drawn(view_of(draw, tries))
   }
 }
 
@@ -109,7 +116,8 @@ spec fn is_chance_of(chance: Chance, times: Int, kept: Int) -> Bool {
 }
 
 // The public counts waves from 1.
-fn view_of(draw: Draw) -> DrawView {
+fn view_of(draw: Draw, tries: List<Try>?) -> DrawView {
+  claim result.tries == tries
   claim result.schedules_kept == draw.kept and result.chosen_schedule == draw.chosen
   claim result.waves.size == draw.waves.size and every i, shown in result.waves {
     stored = draw.waves[i]
@@ -144,5 +152,11 @@ fn view_of(draw: Draw) -> DrawView {
       else panic("a draw has kept a schedule"),
   })
 
-  DrawView { schedules_kept: draw.kept, chosen_schedule: draw.chosen, waves, villages: placements }
+  DrawView {
+    tries,
+    schedules_kept: draw.kept,
+    chosen_schedule: draw.chosen,
+    waves,
+    villages: placements,
+  }
 }

@@ -123,11 +123,11 @@ pub State is saved_state.Stored {
 
     methods_are_fixed = lotteries.all_changes(before.lotteries, (_, earlier, later) => {
       lottery = later else return true
-      lottery.method == (earlier?.method else 2)
+      lottery.method == (earlier?.method else 3)
     })
 
     kept_methods =
-      tx.keeps_rule("a new lottery has method 2, and no method changes", methods_are_fixed)
+      tx.keeps_rule("a new lottery has method 3, and no method changes", methods_are_fixed)
     proved require kept_methods
 
     seeds_are_fixed = lotteries.all_changes(before.lotteries, (_, earlier, later) => {

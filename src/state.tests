@@ -23,7 +23,7 @@ fn announced() -> State {
   state.lotteries.insert("lake", Lottery {
     plan: sample_plan(),
     seed: Seed(seed.hash_of("heads"), "tails"),
-    method: 2,
+    method: 3,
   })
 
   state
@@ -52,18 +52,19 @@ fn inherited() -> State {
   state
 }
 
-test "a new lottery has method 2, and no lottery's method changes" {
+test "a new lottery has method 3, and no lottery's method changes" {
+  older = each(1, 2)
   expect not is_allowed(State {}, state => {
     state = announced()
-    state.edit_lottery(lottery => lottery.method = 1)
+    state.edit_lottery(lottery => lottery.method = older)
   })
 
-  expect not is_allowed(announced(), state => state.edit_lottery(lottery => lottery.method = 1))
-  expect not is_allowed(inherited(), state => state.edit_lottery(lottery => lottery.method = 2))
+  expect not is_allowed(announced(), state => state.edit_lottery(it => it.method = older))
+  expect not is_allowed(inherited(), state => state.edit_lottery(it => it.method = older + 1))
 }
 
 test "a lottery is drawn by its own method" {
-  expect closed(announced()).draw_inputs("lake", "siaya")?.method == 2
+  expect closed(announced()).draw_inputs("lake", "siaya")?.method == 3
   expect closed(inherited()).draw_inputs("lake", "siaya")?.method == 1
 }
 

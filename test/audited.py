@@ -66,6 +66,7 @@ with Service() as service:
     honest = audit.fetch(os.environ["URL"] + paths[0])
     for place, change in [
         (["method"], lambda _: 1),
+        (["method"], lambda _: 2),
         (["plan", "limits", "size_gap"], lambda gap: gap - 1),
         (["revealed", "service_secret"], str.upper),
         (["revealed", "coordinator_secret"], str.upper),

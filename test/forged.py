@@ -118,8 +118,8 @@ def test_a_record_that_cannot_show_a_swap_gets_a_warning():
 def test_a_draw_is_confirmed_only_by_the_method_that_is_shown_and_recorded():
     spots = [34, 34, 34, 34, 35, 35, 35, 36, 37, 38]
     villages = {"siaya": [sealed("siaya", f"v{n}", longitude=spot) for n, spot in enumerate(spots)]}
-    labels = [(1, {}), (1, {"method": 1}), (2, {"method": 2})]
-    for used, (shown, label), (recorded, record_label) in itertools.product([1, 2], labels, labels):
+    labels = [(1, {}), (1, {"method": 1}), (2, {"method": 2}), (3, {"method": 3})]
+    for used, (shown, label), (recorded, record_label) in itertools.product([1, 2, 3], labels, labels):
         published = {**closed(villages, used), **label}
         record = {**announced("awaiting_secret", villages), **record_label}
         assert passes_audit(published) == (used == shown), (used, label)
@@ -128,7 +128,7 @@ def test_a_draw_is_confirmed_only_by_the_method_that_is_shown_and_recorded():
 
 def test_an_unknown_method_is_refused_even_if_nothing_was_dealt():
     villages = {"siaya": [sealed("siaya", "v0")]}
-    for method in [0, 3, 1.5, "2", True, None]:
+    for method in [0, 4, 1.5, "2", True, None]:
         assert not passes_audit({**closed(villages), "method": method}), method
 
 
