@@ -151,7 +151,7 @@ def redo_try(order, plan, capacities, profiles, label):
                 times_first[code] += wave == 1
 
     counts = {"largest_group": max(map(len, groups)), "kept": len(kept), "discarded": discarded}
-    if not kept:
+    if len(kept) < plan.get("min_kept", 1):
         return counts, None
 
     chosen = kept[next(dice(f"{label}/choice")) % len(kept)]
@@ -186,7 +186,8 @@ def redo_tries(method, plan, county, profiles, seed):
         tries.append({"order": order, **counts})
         if draw:
             return tries, draw
-    return tries, {"status": "no_draw", "reason": "no_schedule_kept"}
+    reason = "too_few_kept" if any(made["kept"] for made in tries) else "no_schedule_kept"
+    return tries, {"status": "no_draw", "reason": reason}
 
 
 def redo_draw(method, plan, county, profiles, seed):

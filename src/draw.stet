@@ -25,7 +25,7 @@ pub data Draw {
   placements: List<Placement>,
 }
 
-pub type NoDraw = too_few_villages | too_many_villages | no_schedule_kept
+pub type NoDraw = too_few_villages | too_many_villages | no_schedule_kept | too_few_kept
 pub type Outcome = drawn(Draw) | no_draw(NoDraw)
 
 // An outcome, and the tries that led to it.
@@ -82,7 +82,8 @@ pub fn Inputs.draw_county(self) -> Report {
   // The tries are made in order, and none is left out. Only a draw's last try keeps enough.
   claim result.tries.size <= @setups().size and every i, found in result.tries {
     found == @attempt(@setups()[i]).found
-      and (found.kept >= 1) == (result.outcome is :drawn(_) and i == result.tries.size - 1)
+      and (found.kept >= (@plan.min_kept else 1))
+        == (result.outcome is :drawn(_) and i == result.tries.size - 1)
   }
 
   // A draw comes from that try alone, and there's no draw only once every try has been made.
@@ -99,6 +100,10 @@ pub fn Inputs.draw_county(self) -> Report {
     == (@villages.size > @county.capacities.sum())
   claim if result.outcome is :no_draw(:no_schedule_kept) {
     every found in result.tries { found.kept == 0 }
+  }
+
+  claim if result.outcome is :no_draw(:too_few_kept) {
+    any found in result.tries { found.kept > 0 }
   }
 
   // No village goes first with a count of none, or has to wait when its count made it certain.
@@ -128,20 +133,22 @@ pub fn Inputs.draw_county(self) -> Report {
 fn Inputs.reason_for_no_draw(self, tries: [Try]) -> NoDraw {
   if @villages.size < @county.capacities.size { return :too_few_villages }
   if tries.is_empty() { return :too_many_villages }
-  :no_schedule_kept
+  if tries.all(found => found.kept == 0) { :no_schedule_kept } else { :too_few_kept }
 }
 
-// Checks an outcome without generating any schedule. It doesn't look at the groups' names,
-// the choice, the counts, or whether any schedule should have been kept.
+// Checks an outcome without generating any schedule. So it can't tell whether the groups' names,
+// the choice or the counts are true.
 pub fn Inputs.allow(self, outcome: Outcome) -> Bool {
   (wave_count, room) = (@county.capacities.size, @county.capacities.sum())
   match outcome {
     :no_draw(:too_few_villages) => @villages.size < wave_count
     :no_draw(:too_many_villages) => @villages.size > room
     :no_draw(:no_schedule_kept) => wave_count <= @villages.size <= room
+    :no_draw(:too_few_kept) => wave_count <= @villages.size <= room and @plan.fewest_to_keep() > 1
     :drawn(draw) => {
       schedule = draw.placements.map(placement => placement.wave)
       draw.placements.map(placement => placement.code) == @villages.map(village => village.code)
+        and draw.kept >= @plan.fewest_to_keep()
         and schedule.all(wave => wave < wave_count)
         and draw.waves == balance.add_up(@villages, schedule, wave_count)
         and balance.is_acceptable(draw.waves, @county.capacities, @plan.limits)

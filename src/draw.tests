@@ -1,5 +1,5 @@
 import ./plan { Capacities, Limits }
-import ./samples { no_limits, sample_plan, village_at }
+import ./samples { example_plan, no_limits, sample_plan, village_at }
 import ./seed { hash_of }
 
 fn outcome_of(
@@ -85,14 +85,8 @@ test "with room, no limits and a group for each wave, there's always a draw" (
   }
 }
 
-// Draws groups of these sizes, whose villages are all alike. They're named a1, a2, b1 and so on.
-fn draw_groups(
-  sizes: [Int],
-  capacities: Capacities,
-  schedules: Int,
-  method: Method,
-  seed: Str,
-) -> Report {
+// Groups of these sizes, whose villages are all alike. They're named a1, a2, b1 and so on.
+fn in_groups(sizes: [Int]) -> List<Village> {
   var villages = List<Village>()
   for group, size in sizes {
     profile = village_at(group * 100, 100, poor: 30, phones: 70).profile
@@ -101,15 +95,18 @@ fn draw_groups(
   }
 
   villages.sort_by(village => village.code)
-  limits = Limits { size_gap: 10, poverty_gap: 5, phone_gap: 5 }
-  plan = Plan { ..sample_plan(), schedules, limits }
-  Inputs {
-    plan,
-    method,
-    county: County { code: "siaya", capacities },
-    villages,
-    seed,
-  }.draw_county()
+  villages
+}
+
+fn draw_groups(
+  sizes: [Int],
+  capacities: Capacities,
+  schedules: Int,
+  method: Method,
+  seed: Str,
+) -> Report {
+  (plan, county) = (Plan { ..example_plan(), schedules }, County { code: "siaya", capacities })
+  Inputs { plan, method, county, villages: in_groups(sizes), seed }.draw_county()
 }
 
 fn kept_of_twelve_large_groups(seed: Str) -> Int {
@@ -160,4 +157,32 @@ test "method 3 falls back on the shuffled order, and method 2 doesn't" {
     else panic("there are three")
   expect first.outcome is :drawn(_) and second.outcome == :no_draw(:no_schedule_kept)
   expect third == Report { outcome: first.outcome, tries: second.tries + first.tries }
+}
+
+fn draw_example(villages: [Village], capacities: Capacities, min_kept: Int = 1) -> Report {
+  (plan, county) = (Plan { ..example_plan(), min_kept }, County { code: "siaya", capacities })
+  Inputs { plan, method: 3, county, villages, seed: hash_of("ab") }.draw_county()
+}
+
+fn trios_and_pairs() -> List<Village> { in_groups([3, 3, 2, 2, 2]) }
+
+const tries_of_trios_and_pairs: List<Try> = [
+  Try { order: :largest_first, largest_group: 3, kept: 0, discarded: Discarded { size_gap: 20 } },
+  Try { order: :shuffled, largest_group: 3, kept: 4, discarded: Discarded { size_gap: 16 } },
+]
+
+test "a try that keeps just `min_kept` is the last" {
+  report = draw_example(trios_and_pairs(), [7, 7], 4)
+  expect report.tries == tries_of_trios_and_pairs
+  expect report == draw_example(trios_and_pairs(), [7, 7])
+
+  draw = report.outcome.issued()
+  expect (draw.kept, draw.chosen) == (4, 17)
+  expect draw.first_wave() == ["c1", "c2", "d1", "d2", "e1", "e2"]
+  expect [0, 6].map(i => draw.placements[i].times_first) == [3, 1]
+}
+
+test "there's no draw from fewer than `min_kept`" {
+  expect draw_example(trios_and_pairs(), [7, 7], 5)
+    == Report { outcome: :no_draw(:too_few_kept), tries: tries_of_trios_and_pairs }
 }

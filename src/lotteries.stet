@@ -7,7 +7,7 @@ import server/saved_state { Tx }
 import server/verbs { Verbs }
 import ./dealing { Method }
 import ./paging { Listing, PageWanted }
-import ./plan { Plan, default_audit_seconds }
+import ./plan { Plan }
 import ./results
 import ./seed { Hash, Revealed, Seed, commits_to_empty_secret, hash_of, new_secret }
 import ./state { Lottery, Stage, State, database }
@@ -68,7 +68,7 @@ fn announce(coordinator: Staff<Text>, request: Request, new: Announcement) -> Re
 
     id = tx.new_id()
     lottery = Lottery {
-      plan: Plan { ..new.plan, audit_seconds: new.plan.audit_seconds else default_audit_seconds },
+      plan: new.plan.filled_in(),
       seed: Seed(new.coordinator_commitment, new_secret()),
       method: 3,
     }

@@ -8,13 +8,14 @@ import server/scenarios {
   set_disk_fault, start, wait,
 }
 import ./draw { Inputs }
-import ./samples { sample_plan, village_at }
+import ./samples { example_plan, sample_plan, village_at }
 import ./scenes {
   Opened, announce, announcement, await_lock, await_outcome, close, closes_from, filled_lottery,
   log_in_coordinator, new_officer, open_lottery, siaya_villages, sign_up, submit, wait_for_auditors,
   wait_until, with_old_lottery, with_server,
 }
 import ./seed { hash_of }
+import ./plan { Plan }
 
 with scenarios
 
@@ -98,6 +99,25 @@ test "the wait is a whole number of seconds up to 30 days, and a day if it's lef
       } else {
         expect reply.status() == 400
       }
+    }
+  })
+}
+
+// Announces 20 schedules, 1,000 meters and limits of 10/5/5. `fields` goes first in the plan.
+fn announce_with(coordinator: TestClient, fields: Str) -> Reply {
+  plan = Plan { ..example_plan(), min_kept: none }
+  body =
+    json.object().put("plan", plan).put("coordinator_commitment", hash_of("+{fields}")).finish()
+  coordinator.post("/lotteries", body.replace(`"title"`, "{fields}\"title\""))
+}
+
+test "`min_kept` is a whole number up to the plan's schedules, and 1 if it's left out" {
+  with_server(() => {
+    coordinator = log_in_coordinator()
+    expect announce_with(coordinator, "").int_at("plan.min_kept") == 1
+    expect announce_with(coordinator, `"min_kept":20,`).int_at("plan.min_kept") == 20
+    for wrong in ["0", "21", "-1", "1.5", "null"] {
+      expect announce_with(coordinator, "\"min_kept\":{wrong},").status() == 400
     }
   })
 }

@@ -44,7 +44,7 @@ fn are_distinct(counties: [County]) -> Bool {
 pub type Meters = Int where 0 <= it <= 100_000
 pub type ScheduleCount = Int where 1 <= it <= 100_000
 pub type AuditSeconds = Int where 1 <= it <= 2_592_000
-pub const default_audit_seconds = 86_400
+const default_audit_seconds = 86_400
 
 pub data Plan {
   title: Name,
@@ -57,10 +57,25 @@ pub data Plan {
   // How long closing waits after the lock. A stored plan lacks it only if it was announced before
   // there was a wait.
   audit_seconds: AuditSeconds? = none,
-}
+
+  // A stored plan has this only if its lottery has method 3.
+  min_kept: ScheduleCount? = none,
+} where (min_kept else 1) <= schedules, "can't have a min_kept above its schedules"
 
 pub Plan is Json { null_is_none = false }
 
 pub fn Plan.county(self, code: Str) -> County? {
   @counties.first_where(county => county.code == code)
+}
+
+// The fewest kept schedules that a county may be drawn from.
+pub fn Plan.fewest_to_keep(self) -> ScheduleCount { @min_kept else 1 }
+
+// Returns the plan as it's published, with nothing left out.
+pub fn Plan.filled_in(self) -> Plan {
+  Plan {
+    ..self,
+    audit_seconds: @audit_seconds else default_audit_seconds,
+    min_kept: @fewest_to_keep(),
+  }
 }

@@ -18,6 +18,16 @@ pub fn sample_plan() -> Plan {
       County { code: "busia", capacities: [1, 1] },
     ],
     audit_seconds: 5,
+    min_kept: 1,
+  }
+}
+
+// The plan of the worked examples.
+pub fn example_plan() -> Plan {
+  Plan {
+    ..sample_plan(),
+    schedules: 20,
+    limits: Limits { size_gap: 10, poverty_gap: 5, phone_gap: 5 },
   }
 }
 

@@ -328,6 +328,15 @@ test "a saved draw has true totals, and only the plan's waves" {
   expect not may_save(closed(with_villages(pair)), :drawn(draw))
 }
 
+test "a saved draw kept at least `min_kept` schedules" {
+  pair = [village_at(0), village_at(50)]
+  var ready = closed(with_villages(pair))
+  ready.edit_lottery(lottery => lottery.plan.min_kept = 2)
+  kept = each(1, 2)
+  expect may_save(ready, :drawn(Draw { ..draw_of(pair, [0, 1]), kept })) == (kept == 2)
+  expect may_save(ready, :no_draw(:too_few_kept))
+}
+
 test "a saved reason for no draw fits the number of villages, and follows the reveal" {
   (count, fitting) = each(
     (1, NoDraw.too_few_villages),

@@ -79,7 +79,7 @@ fn Inputs.attempt(self, setup: Setup) -> Attempt {
       and found.kept + found.discarded.total() == @plan.schedules
   }
 
-  claim (result.draw is not none) == (result.found.kept >= 1)
+  claim (result.draw is not none) == (result.found.kept >= (@plan.min_kept else 1))
 
   // A village's group is named for the first village that a chain of nearby pairs joins it to.
   claim if result.draw is some(draw) {
@@ -132,7 +132,7 @@ fn Inputs.attempt(self, setup: Setup) -> Attempt {
   }
 
   found = Try { order: setup.order, largest_group: groups.largest(), kept: kept.size, discarded }
-  if kept.is_empty() { return Attempt { found, draw: none } }
+  if kept.size < @plan.fewest_to_keep() { return Attempt { found, draw: none } }
 
   // The kept schedules could take gigabytes, so the chosen one is generated again.
   chosen = kept[first_roll("{@seed}/{@county.code}/choice", kept.size)]
