@@ -105,7 +105,7 @@ test "the wait is a whole number of seconds up to 30 days, and a day if it's lef
 
 // Announces 20 schedules, 1,000 meters and limits of 10/5/5. `fields` goes first in the plan.
 fn announce_with(coordinator: TestClient, fields: Str) -> Reply {
-  plan = Plan { ..example_plan(), min_kept: none }
+  plan = Plan { ..example_plan(), min_kept: none, fallbacks: none }
   body =
     json.object().put("plan", plan).put("coordinator_commitment", hash_of("+{fields}")).finish()
   coordinator.post("/lotteries", body.replace(`"title"`, "{fields}\"title\""))
@@ -119,6 +119,61 @@ test "`min_kept` is a whole number up to the plan's schedules, and 1 if it's lef
     for wrong in ["0", "21", "-1", "1.5", "null"] {
       expect announce_with(coordinator, "\"min_kept\":{wrong},").status() == 400
     }
+  })
+}
+
+fn announce_fallbacks(coordinator: TestClient, fallbacks: Str) -> Reply {
+  announce_with(coordinator, "\"fallbacks\":{fallbacks},")
+}
+
+test "a plan shows its fallbacks, each filled in from tier 0" {
+  with_server(() => {
+    coordinator = log_in_coordinator()
+    plain = announce_with(coordinator, "")
+    expect plain.json_at("plan.fallbacks") == "[]" and plain.int_at("method") == 3
+
+    given = `[{"extra_places":1},{"nearby_meters":2000},{"extra_places":5000,"limits":TIGHT}]`
+    (own, tight) = (
+      `{"size_gap":10.00,"poverty_gap":5.00,"phone_gap":5.00}`,
+      `{"size_gap":1.00,"poverty_gap":2.00,"phone_gap":3.00}`,
+    )
+    id = announce_fallbacks(coordinator, given.replace("TIGHT", tight)).text_at("id")
+    shown = anonymous().get("/lotteries/{id}")
+    for i, (meters, limits, places) in [(1_000, own, 1), (2_000, own, 0), (1_000, tight, 5_000)] {
+      expect shown.int_at("plan.fallbacks.{i}.nearby_meters") == meters
+      expect shown.json_at("plan.fallbacks.{i}.limits") == limits
+      expect shown.int_at("plan.fallbacks.{i}.extra_places") == places
+    }
+  })
+}
+
+test "a bad fallback is refused, and so are two tiers with the same terms" {
+  with_server(() => {
+    coordinator = log_in_coordinator()
+    mistakes = [
+      `[{"extra_places":1},{"extra_places":2},{"extra_places":3},{"extra_places":4}]`,
+      `[{}]`,
+      `[{"nearby_meters":1000}]`,
+      `[{"extra_places":0}]`,
+      `[{"limits":{"size_gap":10.0,"poverty_gap":5,"phone_gap":5}}]`,
+      `[{"extra_places":1},{"extra_places":1}]`,
+      `[{"extra_places":1},{"extra_places":2},{"extra_places":1,"nearby_meters":1000}]`,
+      `[{"extra_places":-1}]`,
+      `[{"extra_places":5001}]`,
+      `[{"extra_places":1.5}]`,
+      `[{"nearby_meters":100001}]`,
+      `[{"limits":{"size_gap":50}}]`,
+      `[{"extra_places":1,"limits":null}]`,
+      `[{"extra_places":1,"min_kept":1}]`,
+      `[null]`,
+      `null`,
+    ]
+
+    for wrong in mistakes {
+      expect (wrong, announce_fallbacks(coordinator, wrong).status()) == (wrong, 400)
+    }
+
+    expect announce_fallbacks(coordinator, `[{"extra_places":1}]`).status() == 201
   })
 }
 

@@ -46,6 +46,34 @@ pub type ScheduleCount = Int where 1 <= it <= 100_000
 pub type AuditSeconds = Int where 1 <= it <= 2_592_000
 const default_audit_seconds = 86_400
 
+pub type ExtraPlaces = Int where 0 <= it <= 5_000
+
+// What a county is drawn on in one tier.
+pub data Terms { nearby_meters: Meters, limits: Limits, extra_places: ExtraPlaces }
+
+// A later tier's terms. What it leaves out comes from tier 0, and not from the tier before it.
+pub data Fallback {
+  nearby_meters: Meters? = none,
+  limits: Limits? = none,
+  extra_places: ExtraPlaces? = none,
+}
+
+pub Fallback is Json { null_is_none = false }
+
+pub type Fallbacks = List<Fallback> where it.size <= 3, "must list at most 3 fallbacks"
+
+fn tiers_of(nearby_meters: Meters, limits: Limits, fallbacks: Fallbacks) -> List<Terms> {
+  [Terms { nearby_meters, limits, extra_places: 0 }] + fallbacks.map(fallback => Terms {
+    nearby_meters: fallback.nearby_meters else nearby_meters,
+    limits: fallback.limits else limits,
+    extra_places: fallback.extra_places else 0,
+  })
+}
+
+fn all_differ(tiers: [Terms]) -> Bool {
+  tiers.all(terms => tiers.count(other => other == terms) == 1)
+}
+
 pub data Plan {
   title: Name,
   deadline: Moment,          // Profiles are taken until then, and then the lottery is locked.
@@ -58,9 +86,13 @@ pub data Plan {
   // there was a wait.
   audit_seconds: AuditSeconds? = none,
 
-  // A stored plan has this only if its lottery has method 3.
+  // A stored plan has these only if its lottery has method 3.
   min_kept: ScheduleCount? = none,
-} where (min_kept else 1) <= schedules, "can't have a min_kept above its schedules"
+  fallbacks: Fallbacks? = none,
+}
+  where (min_kept else 1) <= schedules, "can't have a min_kept above its schedules",
+    if fallbacks is some(given) { all_differ(tiers_of(nearby_meters, limits, given)) },
+    "can't have two tiers with the same terms"
 
 pub Plan is Json { null_is_none = false }
 
@@ -71,11 +103,30 @@ pub fn Plan.county(self, code: Str) -> County? {
 // The fewest kept schedules that a county may be drawn from.
 pub fn Plan.fewest_to_keep(self) -> ScheduleCount { @min_kept else 1 }
 
+// The plan's own terms are tier 0, and its fallbacks follow.
+pub fn Plan.tiers(self) -> List<Terms> { tiers_of(@nearby_meters, @limits, @fallbacks else []) }
+
+pub fn Plan.is_filled_in(self) -> Bool {
+  @min_kept is not none and @fallbacks is some(given) and given.all(it => {
+    it.nearby_meters is not none and it.limits is not none and it.extra_places is not none
+  })
+}
+
 // Returns the plan as it's published, with nothing left out.
 pub fn Plan.filled_in(self) -> Plan {
+  claim result.is_filled_in() and result.audit_seconds is not none
+  claim result.tiers() == @tiers() and result.fewest_to_keep() == @fewest_to_keep()
+
+  fallbacks = @tiers()[1..].map(terms => Fallback {
+    nearby_meters: terms.nearby_meters,
+    limits: terms.limits,
+    extra_places: terms.extra_places,
+  })
+
   Plan {
     ..self,
     audit_seconds: @audit_seconds else default_audit_seconds,
     min_kept: @fewest_to_keep(),
+    fallbacks,
   }
 }

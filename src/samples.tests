@@ -19,6 +19,7 @@ pub fn sample_plan() -> Plan {
     ],
     audit_seconds: 5,
     min_kept: 1,
+    fallbacks: [],
   }
 }
 

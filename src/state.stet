@@ -121,6 +121,14 @@ pub State is saved_state.Stored {
     kept_plans = tx.keeps_rule("a lottery's plan is never changed or removed", plans_are_fixed)
     proved require kept_plans
 
+    is_filled_in = lotteries.all_changes(before.lotteries, (_, earlier, later) => {
+      lottery = later else return true
+      earlier is not none or lottery.plan.is_filled_in()
+    })
+
+    kept_terms = tx.keeps_rule("a new lottery's min_kept and fallbacks are filled in", is_filled_in)
+    proved require kept_terms
+
     methods_are_fixed = lotteries.all_changes(before.lotteries, (_, earlier, later) => {
       lottery = later else return true
       lottery.method == (earlier?.method else 3)

@@ -4,6 +4,7 @@ import ./samples { sample_plan, village_at }
 import ./balance
 import ./draw { Draw, NoDraw, Placement }
 import ./envelope { Contents }
+import ./plan { Fallback }
 
 fn is_allowed(
   before: State,
@@ -41,12 +42,30 @@ test "a plan is never changed or removed" {
   })
 }
 
+test "`min_kept` and the fallbacks are filled in at announcement, and never change" {
+  with_fallback = Plan { ..sample_plan(), fallbacks: [Fallback { extra_places: 1 }] }
+  for plan in [
+    with_fallback,
+    Plan { ..sample_plan(), fallbacks: none },
+    Plan { ..sample_plan(), min_kept: none },
+  ] {
+    is_filled_in = each(true, false)
+    var new = announced()
+    new.edit_lottery(lottery => lottery.plan = if is_filled_in { plan.filled_in() } else { plan })
+    expect is_allowed(State {}, state => state = copy new) == is_filled_in
+  }
+
+  for plan in [with_fallback.filled_in(), Plan { ..sample_plan(), min_kept: 2 }] {
+    expect not is_allowed(announced(), state => state.edit_lottery(lottery => lottery.plan = plan))
+  }
+}
+
 // A lottery as an earlier build stored it.
 fn inherited() -> State {
   var state = announced()
   state.edit_lottery(lottery => {
     lottery.method = 1
-    lottery.plan.audit_seconds = none
+    lottery.plan = Plan { ..lottery.plan, audit_seconds: none, min_kept: none, fallbacks: none }
   })
 
   state
