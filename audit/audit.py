@@ -132,9 +132,9 @@ def first_fault(waves, limits):
     return None
 
 
-def redo_try(order, plan, capacities, profiles, label):
+def redo_try(order, plan, terms, capacities, profiles, label):
     """Returns a try's counts, and its draw if it keeps enough schedules."""
-    groups = find_groups(profiles, plan["nearby_meters"])
+    groups = find_groups(profiles, terms["nearby_meters"])
 
     def generate(number):
         return deal(order, groups, profiles, capacities, dice(f"{label}/{number}"))
@@ -142,7 +142,7 @@ def redo_try(order, plan, capacities, profiles, label):
     kept, discarded, times_first = [], dict.fromkeys(FAULTS, 0), dict.fromkeys(profiles, 0)
     for number in range(plan["schedules"]):
         dealt = generate(number)
-        fault = first_fault(dealt[1], plan["limits"]) if dealt else "no_room"
+        fault = first_fault(dealt[1], terms["limits"]) if dealt else "no_room"
         if fault:
             discarded[fault] += 1
         else:
@@ -174,18 +174,23 @@ def redo_try(order, plan, capacities, profiles, label):
 
 def redo_tries(method, plan, county, profiles, seed):
     """Returns the tries that are made, and the outcome."""
-    capacities = county["capacities"]
-    if len(profiles) < len(capacities):
+    if len(profiles) < len(county["capacities"]):
         return [], {"status": "no_draw", "reason": "too_few_villages"}
-    if len(profiles) > sum(capacities):
-        return [], {"status": "no_draw", "reason": "too_many_villages"}
 
+    own_terms = {"nearby_meters": plan["nearby_meters"], "limits": plan["limits"], "extra_places": 0}
     tries = []
-    for order in orders_to_try(method, capacities):
-        counts, draw = redo_try(order, plan, capacities, profiles, f"{seed}/{county['code']}")
-        tries.append({"order": order, **counts})
-        if draw:
-            return tries, draw
+    for tier, terms in enumerate([own_terms, *plan.get("fallbacks", [])]):
+        capacities = [capacity + terms["extra_places"] for capacity in county["capacities"]]
+        if len(profiles) > sum(capacities):
+            continue
+        for order in orders_to_try(method, capacities):
+            counts, draw = redo_try(order, plan, terms, capacities, profiles, f"{seed}/{county['code']}")
+            tries.append({"tier": tier, "order": order, **counts})
+            if draw:
+                return tries, draw
+
+    if not tries:
+        return [], {"status": "no_draw", "reason": "too_many_villages"}
     reason = "too_few_kept" if any(made["kept"] for made in tries) else "no_schedule_kept"
     return tries, {"status": "no_draw", "reason": reason}
 
@@ -193,7 +198,11 @@ def redo_tries(method, plan, county, profiles, seed):
 def redo_draw(method, plan, county, profiles, seed):
     """Returns what the county's /draw has to say."""
     tries, outcome = redo_tries(method, plan, county, profiles, seed)
-    return {**outcome, "tries": tries} if method == 3 else outcome
+    if method == 3:
+        outcome["tries"] = tries
+        if outcome["status"] == "drawn":
+            outcome["tier"] = tries[-1]["tier"]
+    return outcome
 
 
 def get(url):

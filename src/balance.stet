@@ -1,6 +1,6 @@
 // Judges a schedule against the capacities and the balance limits. A schedule gives each village's
 // wave, counted from 0. Shares are compared by cross-multiplying, so nothing is rounded.
-import ./plan { Capacities, Limits, Percent }
+import ./plan { TierCapacities, Limits, Percent }
 import ./village { Profile, Village }
 
 pub data Totals { villages: Size, households: Size, poor_households: Size, phone_households: Size }
@@ -43,7 +43,7 @@ spec fn is_at_most(part: Int, whole: Int, limit: Percent) -> Bool {
   part * 100 * 100 <= limit.units * whole
 }
 
-pub spec fn meets_plan(waves: [Totals], capacities: Capacities, limits: Limits) -> Bool {
+pub spec fn meets_plan(waves: [Totals], capacities: TierCapacities, limits: Limits) -> Bool {
   waves.size == capacities.size
     and every wave, totals in waves { 1 <= totals.villages <= capacities[wave] }
     and every a in waves {
@@ -76,7 +76,7 @@ spec fn has_many_more_phones(a: Totals, b: Totals, limits: Limits) -> Bool {
 pub type Fault = no_room | empty_wave | size_gap | poverty_gap | phone_gap
 
 // Returns the first fault, in that order, that the waves have anywhere.
-pub fn first_fault(waves: [Totals], capacities: Capacities, limits: Limits) -> Fault? {
+pub fn first_fault(waves: [Totals], capacities: TierCapacities, limits: Limits) -> Fault? {
   require waves.size == capacities.size
   claim (result is none) == meets_plan(waves, capacities, limits)
   claim if any wave, totals in waves { totals.villages > capacities[wave] } {
@@ -110,7 +110,7 @@ pub fn first_fault(waves: [Totals], capacities: Capacities, limits: Limits) -> F
   none
 }
 
-pub fn is_acceptable(waves: [Totals], capacities: Capacities, limits: Limits) -> Bool {
+pub fn is_acceptable(waves: [Totals], capacities: TierCapacities, limits: Limits) -> Bool {
   require waves.size == capacities.size
   claim result == meets_plan(waves, capacities, limits)
 

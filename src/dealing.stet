@@ -2,7 +2,7 @@
 part proofs/dealing
 
 import ./dice { Dice }
-import ./plan { Capacities, Capacity, Meters }
+import ./plan { Capacities, Meters, TierCapacities, TierCapacity }
 import ./village { Village, are_leaders, find_leaders }
 
 // A version of audit/METHOD.md. They differ in the tries that they make, and only 3 publishes
@@ -12,7 +12,8 @@ pub type Method = Int where 1 <= it <= 3
 // The order in which groups take their turns.
 pub type Order = largest_first | shuffled
 
-// Returns the order for each try that a method makes with these capacities.
+// Returns the order for each try that a method makes in one tier. Extra places don't change whether
+// the capacities are equal.
 pub fn orders_to_try(method: Method, capacities: Capacities) -> List<Order> {
   claim if method == 1 or capacities.min() != capacities.max() {
     result is [:shuffled]
@@ -44,7 +45,7 @@ spec fn members_of(leaders: [Size], leader_of: [Size]) -> Int {
 
 // There's so much spare capacity that a group fits somewhere, however the others have fallen. If
 // every village is alone, that takes none.
-pub spec fn has_spare_room(leader_of: [Size], capacities: Capacities) -> Bool {
+pub spec fn has_spare_room(leader_of: [Size], capacities: TierCapacities) -> Bool {
   spare = capacities.sum() - leader_of.size
   every leader in leader_of {
     (capacities.size - 1) * (leader_of.count_of(leader) - 1) <= spare
@@ -84,7 +85,7 @@ pub fn Groups.largest(self) -> Size {
 // Each group in turn goes to the wave that has the fewest households so far, of those with room
 // for it. A uniform choice of wave would seldom give similar sizes, and a failed draw can't be
 // tried again.
-pub fn Groups.deal(self, turns: Order, capacities: Capacities, label: Str) -> List<Size>? {
+pub fn Groups.deal(self, turns: Order, capacities: TierCapacities, label: Str) -> List<Size>? {
   claim if result is some(schedule) {
     schedule.size == @leader_of.size
       and every wave in schedule { wave < capacities.size }
@@ -166,7 +167,12 @@ fn Groups.arrange(self, edit order: [Size], turns: Order) {
   if turns is :largest_first { order.sort_by_int(leader => -@loads[leader].villages) }
 }
 
-fn lightest_with_room(waves: [Size], dealt: [Load], capacities: Capacities, group: Load) -> Size? {
+fn lightest_with_room(
+  waves: [Size],
+  dealt: [Load],
+  capacities: TierCapacities,
+  group: Load,
+) -> Size? {
   claim if result is some(wave) {
     wave < dealt.size
       and wave < capacities.size

@@ -5,7 +5,7 @@ import server/store
 import ./balance { Fault, Totals, describes, first_fault, meets_plan }
 import ./dealing { Groups, Method, Order, orders_to_try }
 import ./dice { first_roll }
-import ./plan { Capacities, Code, County, Limits, Meters, Plan }
+import ./plan { TierCapacities, Code, County, Limits, Meters, Plan, Terms }
 import ./village { Village, are_leaders, keeps_neighbors_together, splits_neighbors }
 
 // `villages` is in the order of their codes.
@@ -23,6 +23,7 @@ pub data Draw {
   chosen: Size,  // The number of the one that was drawn, among all that were generated.
   waves: List<Totals>,
   placements: List<Placement>,
+  tier: Size = 0,  // The default is for those that were saved before there were fallbacks.
 }
 
 pub type NoDraw = too_few_villages | too_many_villages | no_schedule_kept | too_few_kept
@@ -39,16 +40,24 @@ pub Report is store.Row {
 
 spec fn Draw.schedule(self) -> [Size] { @placements.map(placement => placement.wave) }
 
+// There's a village for each wave, and these terms have a place for each village.
+fn Inputs.fits(self, terms: Terms) -> Bool {
+  @county.capacities.size <= @villages.size <= terms.capacities(@county).sum()
+}
+
 // Lists the tries that the county may need, in order.
 fn Inputs.setups(self) -> List<Setup> {
-  if not (@county.capacities.size <= @villages.size <= @county.capacities.sum()) { return [] }
+  var setups = List<Setup>()
+  for tier, terms in @plan.tiers() {
+    if not @fits(terms) { continue }
+    Terms { nearby_meters, limits, .. } = terms
+    capacities = terms.capacities(@county)
+    for order in orders_to_try(@method, @county.capacities) {
+      setups.push(Setup { tier, order, nearby_meters, capacities, limits })
+    }
+  }
 
-  orders_to_try(@method, @county.capacities).map(order => Setup {
-    order,
-    nearby_meters: @plan.nearby_meters,
-    capacities: @county.capacities,
-    limits: @plan.limits,
-  })
+  setups
 }
 
 pub fn Inputs.draw_county(self) -> Report {
@@ -59,14 +68,16 @@ pub fn Inputs.draw_county(self) -> Report {
     }
   }
 
-  // Nearby villages start in the same wave.
+  // Villages that are nearby, by the tier that's shown, start in the same wave.
   claim if result.outcome is :drawn(draw) {
-    keeps_neighbors_together(@villages, @plan.nearby_meters, draw.schedule())
+    @plan.tiers().get(draw.tier) is some(terms)
+      and keeps_neighbors_together(@villages, terms.nearby_meters, draw.schedule())
   }
 
-  // The waves' totals are true, and they meet the capacities and the balance limits.
+  // The waves' totals are true, and they meet that tier's capacities and balance limits.
   claim if result.outcome is :drawn(draw) {
-    meets_plan(draw.waves, @county.capacities, @plan.limits)
+    @plan.tiers().get(draw.tier) is some(terms)
+      and meets_plan(draw.waves, terms.capacities(@county), terms.limits)
       and every wave, totals in draw.waves { describes(totals, @villages, draw.schedule(), wave) }
   }
 
@@ -97,7 +108,7 @@ pub fn Inputs.draw_county(self) -> Report {
   claim (result.outcome is :no_draw(:too_few_villages))
     == (@villages.size < @county.capacities.size)
   claim (result.outcome is :no_draw(:too_many_villages))
-    == (@villages.size > @county.capacities.sum())
+    == every terms in @plan.tiers() { @villages.size > terms.capacities(@county).sum() }
   claim if result.outcome is :no_draw(:no_schedule_kept) {
     every found in result.tries { found.kept == 0 }
   }
@@ -139,20 +150,22 @@ fn Inputs.reason_for_no_draw(self, tries: [Try]) -> NoDraw {
 // Checks an outcome without generating any schedule. So it can't tell whether the groups' names,
 // the choice or the counts are true.
 pub fn Inputs.allow(self, outcome: Outcome) -> Bool {
-  (wave_count, room) = (@county.capacities.size, @county.capacities.sum())
+  (wave_count, tiers) = (@county.capacities.size, @plan.tiers())
+  has_tries = tiers.any(terms => @fits(terms))
   match outcome {
     :no_draw(:too_few_villages) => @villages.size < wave_count
-    :no_draw(:too_many_villages) => @villages.size > room
-    :no_draw(:no_schedule_kept) => wave_count <= @villages.size <= room
-    :no_draw(:too_few_kept) => wave_count <= @villages.size <= room and @plan.fewest_to_keep() > 1
+    :no_draw(:too_many_villages) => @villages.size >= wave_count and not has_tries
+    :no_draw(:no_schedule_kept) => has_tries
+    :no_draw(:too_few_kept) => has_tries and @plan.fewest_to_keep() > 1
     :drawn(draw) => {
+      terms = tiers.get(draw.tier) else return false
       schedule = draw.placements.map(placement => placement.wave)
       draw.placements.map(placement => placement.code) == @villages.map(village => village.code)
         and draw.kept >= @plan.fewest_to_keep()
         and schedule.all(wave => wave < wave_count)
         and draw.waves == balance.add_up(@villages, schedule, wave_count)
-        and balance.is_acceptable(draw.waves, @county.capacities, @plan.limits)
-        and not splits_neighbors(@villages, @plan.nearby_meters, schedule)
+        and balance.is_acceptable(draw.waves, terms.capacities(@county), terms.limits)
+        and not splits_neighbors(@villages, terms.nearby_meters, schedule)
     }
   }
 }

@@ -1,4 +1,4 @@
-import ./plan { Capacities, Limits }
+import ./plan { Capacities, Fallback, Fallbacks, Limits, Percent }
 import ./samples { example_plan, no_limits, sample_plan, village_at }
 import ./seed { hash_of }
 
@@ -143,11 +143,17 @@ test "the same example, with capacities that differ or by method 1" {
 test "a try counts the schedules that it discards, by why" {
   for (capacity, discarded) in [(3, Discarded { no_room: 20 }), (5, Discarded { empty_wave: 20 })] {
     expect draw_groups([5], [capacity, capacity], 20, 1, "seed").tries
-      == [Try { order: :shuffled, largest_group: 5, kept: 0, discarded }]
+      == [Try { tier: 0, order: :shuffled, largest_group: 5, kept: 0, discarded }]
   }
 
   expect draw_groups([2, 3], [5, 5], 20, 2, "seed").tries == [
-    Try { order: :largest_first, largest_group: 3, kept: 0, discarded: Discarded { size_gap: 20 } },
+    Try {
+      tier: 0,
+      order: :largest_first,
+      largest_group: 3,
+      kept: 0,
+      discarded: Discarded { size_gap: 20 },
+    },
   ]
 }
 
@@ -159,16 +165,34 @@ test "method 3 falls back on the shuffled order, and method 2 doesn't" {
   expect third == Report { outcome: first.outcome, tries: second.tries + first.tries }
 }
 
-fn draw_example(villages: [Village], capacities: Capacities, min_kept: Int = 1) -> Report {
-  (plan, county) = (Plan { ..example_plan(), min_kept }, County { code: "siaya", capacities })
+fn draw_example(
+  villages: [Village],
+  capacities: Capacities,
+  min_kept: Int = 1,
+  fallbacks: Fallbacks = [],
+) -> Report {
+  (plan, county) =
+    (Plan { ..example_plan(), min_kept, fallbacks }, County { code: "siaya", capacities })
   Inputs { plan, method: 3, county, villages, seed: hash_of("ab") }.draw_county()
 }
 
 fn trios_and_pairs() -> List<Village> { in_groups([3, 3, 2, 2, 2]) }
 
 const tries_of_trios_and_pairs: List<Try> = [
-  Try { order: :largest_first, largest_group: 3, kept: 0, discarded: Discarded { size_gap: 20 } },
-  Try { order: :shuffled, largest_group: 3, kept: 4, discarded: Discarded { size_gap: 16 } },
+  Try {
+    tier: 0,
+    order: :largest_first,
+    largest_group: 3,
+    kept: 0,
+    discarded: Discarded { size_gap: 20 },
+  },
+  Try {
+    tier: 0,
+    order: :shuffled,
+    largest_group: 3,
+    kept: 4,
+    discarded: Discarded { size_gap: 16 },
+  },
 ]
 
 test "a try that keeps just `min_kept` is the last" {
@@ -185,4 +209,114 @@ test "a try that keeps just `min_kept` is the last" {
 test "there's no draw from fewer than `min_kept`" {
   expect draw_example(trios_and_pairs(), [7, 7], 5)
     == Report { outcome: :no_draw(:too_few_kept), tries: tries_of_trios_and_pairs }
+}
+
+fn size_gap_of(size_gap: Percent) -> Limits { Limits { ..example_plan().limits, size_gap } }
+
+fn keeping_all(tier: Size, largest_group: Size) -> Try {
+  Try { tier, order: :largest_first, largest_group, kept: 20, discarded: Discarded {} }
+}
+
+// Both of a tier's tries.
+fn keeping_none(tier: Size, largest_group: Size, discarded: Discarded) -> List<Try> {
+  Order.all.map(order => Try { tier, order, largest_group, kept: 0, discarded })
+}
+
+test "a fallback is used only if both tries before it keep too few" {
+  looser: Fallbacks = [Fallback { limits: size_gap_of(50) }]
+  expect draw_example(trios_and_pairs(), [7, 7], 4, looser)
+    == draw_example(trios_and_pairs(), [7, 7], 4)
+
+  report = draw_example(trios_and_pairs(), [7, 7], 5, looser)
+  expect report.tries == tries_of_trios_and_pairs + [keeping_all(1, 3)]
+
+  draw = report.outcome.issued()
+  expect (draw.tier, draw.kept, draw.chosen) == (1, 20, 15)
+  expect draw.first_wave() == ["b1", "b2", "b3", "c1", "c2", "d1", "d2"]
+  expect [0, 3, 6].map(i => draw.placements[i].times_first) == [8, 12, 11]
+}
+
+test "each tier groups by its own distance, and each county goes through the tiers by itself" {
+  villages = [(1, 0), (2, 4_000), (3, 12_000), (4, 16_000)].map(((number, north)) => {
+    var profile = village_at(0, 100, poor: 30, phones: 70).profile
+    profile.latitude = village.Degrees.units(north)
+    Village { code: "v{number}", profile }
+  })
+
+  closer: Fallbacks = [Fallback { nearby_meters: 500 }, Fallback { nearby_meters: 0 }]
+  report = draw_example(villages, [2, 2], 1, closer)
+  expect report.tries == keeping_none(0, 4, Discarded { no_room: 20 }) + [keeping_all(1, 2)]
+
+  draw = report.outcome.issued()
+  expect (draw.tier, draw.chosen) == (1, 15)
+  expect draw.placements == [
+    Placement { code: "v1", group: "v1", wave: 0, times_first: 11 },
+    Placement { code: "v2", group: "v1", wave: 0, times_first: 11 },
+    Placement { code: "v3", group: "v3", wave: 1, times_first: 9 },
+    Placement { code: "v4", group: "v3", wave: 1, times_first: 9 },
+  ]
+
+  other = draw_example(in_groups([1, 1, 1, 1]), [2, 2], 1, closer)
+  expect other.tries == [keeping_all(0, 1)] and other.outcome.issued().tier == 0
+}
+
+test "a tier with too few places is skipped" {
+  fallbacks: Fallbacks = [
+    Fallback { extra_places: 1 },
+    Fallback { limits: size_gap_of(40) },
+    Fallback { extra_places: 1, limits: size_gap_of(40) },
+  ]
+
+  (five, uneven) = (in_groups([1; 5]), keeping_none(1, 1, Discarded { size_gap: 20 }))
+  report = draw_example(five, [2, 2], 1, fallbacks)
+  expect report.tries == uneven + [keeping_all(3, 1)]
+
+  draw = report.outcome.issued()
+  expect (draw.tier, draw.chosen) == (3, 15) and draw.first_wave() == ["a1", "b1", "d1"]
+
+  expect draw_example(five, [2, 2], 1, copy fallbacks[..2])
+    == Report { outcome: :no_draw(:no_schedule_kept), tries: uneven }
+  expect draw_example(in_groups([1; 7]), [2, 2], 1, fallbacks)
+    == Report { outcome: :no_draw(:too_many_villages), tries: [] }
+  expect draw_example(in_groups([1]), [2, 2], 1, fallbacks)
+    == Report { outcome: :no_draw(:too_few_villages), tries: [] }
+}
+
+test "where capacities differ a tier gets one try, and any kept schedule makes it `too_few_kept`" {
+  var villages = in_groups([1; 4])
+  for i, (poor, phones) in [(20, 60), (20, 80), (40, 60), (40, 80)] {
+    villages[i].profile = village_at(i * 100, 100, poor, phones).profile
+  }
+
+  report =
+    draw_example(villages, [2, 3], 20, [Fallback { nearby_meters: 100_000, extra_places: 1 }])
+  expect report.outcome == :no_draw(:too_few_kept)
+  expect report.tries == [
+    Try {
+      tier: 0,
+      order: :shuffled,
+      largest_group: 1,
+      kept: 5,
+      discarded: Discarded { poverty_gap: 8, phone_gap: 7 },
+    },
+    Try {
+      tier: 1,
+      order: :shuffled,
+      largest_group: 4,
+      kept: 0,
+      discarded: Discarded { empty_wave: 20 },
+    },
+  ]
+}
+
+test "a schedule counts under its first fault, whichever waves have it" {
+  var villages = in_groups([1; 3])
+  villages[1].profile.poor_households = 90
+  villages[2].profile = village_at(200, 200, poor: 60, phones: 140).profile
+  expect draw_example(villages, [1, 1, 1]).tries == keeping_none(0, 1, Discarded { size_gap: 20 })
+}
+
+test "the most extra places can be added to the largest capacity" {
+  roomy = Fallback { extra_places: 5_000, limits: no_limits }
+  expect draw_example(in_groups([2, 1]), [5_000, 5_000], 1, [roomy]).outcome.issued().tier == 1
 }

@@ -46,10 +46,25 @@ pub type ScheduleCount = Int where 1 <= it <= 100_000
 pub type AuditSeconds = Int where 1 <= it <= 2_592_000
 const default_audit_seconds = 86_400
 
-pub type ExtraPlaces = Int where 0 <= it <= 5_000
+const max_extra_places = 5_000
+pub type ExtraPlaces = Int where 0 <= it <= max_extra_places
 
 // What a county is drawn on in one tier.
 pub data Terms { nearby_meters: Meters, limits: Limits, extra_places: ExtraPlaces }
+
+// A wave's capacity, with a tier's extra places.
+pub type TierCapacity = Int where 1 <= it <= max_villages_per_county + max_extra_places
+pub type TierCapacities = List<TierCapacity> where 1 <= it.size <= 24
+
+pub fn Terms.capacities(self, county: County) -> TierCapacities {
+  claim result.size == county.capacities.size
+    and every wave, capacity in result { capacity == county.capacities[wave] + @extra_places }
+
+  List<TierCapacity>.filled_by(
+    county.capacities.size,
+    wave => county.capacities[wave] + @extra_places,
+  )
+}
 
 // A later tier's terms. What it leaves out comes from tier 0, and not from the tier before it.
 pub data Fallback {
@@ -104,7 +119,19 @@ pub fn Plan.county(self, code: Str) -> County? {
 pub fn Plan.fewest_to_keep(self) -> ScheduleCount { @min_kept else 1 }
 
 // The plan's own terms are tier 0, and its fallbacks follow.
-pub fn Plan.tiers(self) -> List<Terms> { tiers_of(@nearby_meters, @limits, @fallbacks else []) }
+pub fn Plan.tiers(self) -> List<Terms> {
+  claim result.first() == Terms { nearby_meters: @nearby_meters, limits: @limits, extra_places: 0 }
+  claim result.size == 1 + (@fallbacks?.size else 0)
+  claim if @fallbacks is some(given) {
+    every i, fallback in given {
+      result[i + 1].nearby_meters == (fallback.nearby_meters else @nearby_meters)
+        and result[i + 1].limits == (fallback.limits else @limits)
+        and result[i + 1].extra_places == (fallback.extra_places else 0)
+    }
+  }
+
+  tiers_of(@nearby_meters, @limits, @fallbacks else [])
+}
 
 pub fn Plan.is_filled_in(self) -> Bool {
   @min_kept is not none and @fallbacks is some(given) and given.all(it => {

@@ -61,7 +61,9 @@ OutcomeView is Json { tag = :member("status") }
 
 data NoDrawView { reason: NoDraw, tries: List<Try>? }
 
+// Only a lottery with method 3 shows `tier` and `tries`.
 data DrawView {
+  tier: Size?,
   tries: List<Try>?,
   schedules_kept: Int,
   chosen_schedule: Int,
@@ -118,6 +120,7 @@ spec fn is_chance_of(chance: Chance, times: Int, kept: Int) -> Bool {
 // The public counts waves from 1.
 fn view_of(draw: Draw, tries: List<Try>?) -> DrawView {
   claim result.tries == tries
+  claim if tries is none { result.tier is none } else { result.tier == draw.tier }
   claim result.schedules_kept == draw.kept and result.chosen_schedule == draw.chosen
   claim result.waves.size == draw.waves.size and every i, shown in result.waves {
     stored = draw.waves[i]
@@ -153,6 +156,7 @@ fn view_of(draw: Draw, tries: List<Try>?) -> DrawView {
   })
 
   DrawView {
+    tier: if tries is none { none } else { draw.tier },
     tries,
     schedules_kept: draw.kept,
     chosen_schedule: draw.chosen,

@@ -1,6 +1,6 @@
 // These tests break each rule in `State.rules` on purpose. The routes never do, so nothing else
 // would notice if a rule were weakened or removed.
-import ./samples { sample_plan, village_at }
+import ./samples { no_limits, sample_plan, village_at }
 import ./balance
 import ./draw { Draw, NoDraw, Placement }
 import ./envelope { Contents }
@@ -345,6 +345,26 @@ test "a saved draw has true totals, and only the plan's waves" {
   var draw = draw_of(pair, [0, 1])
   if each(true, false) { draw.waves[0].poor_households = 1 } else { draw.placements[1].wave = 2 }
   expect not may_save(closed(with_villages(pair)), :drawn(draw))
+}
+
+test "a saved draw is held to the terms of the tier that it shows" {
+  fallbacks = [
+    Fallback { nearby_meters: 0 },
+    Fallback { extra_places: 1 },
+    Fallback { limits: no_limits },
+  ]
+  cases: List<(List<Village>, List<Size>)> = [
+    ([village_at(0), village_at(1)], [0, 1]),
+    ([village_at(0, 300), village_at(20), village_at(40), village_at(60)], [0, 1, 1, 1]),
+    ([village_at(0), village_at(50, 10)], [0, 1]),
+  ]
+
+  tier = each(0..=4)
+  for i, (villages, schedule) in cases {
+    var ready = closed(with_villages(villages))
+    ready.edit_lottery(lottery => lottery.plan = Plan { ..lottery.plan, fallbacks })
+    expect may_save(ready, :drawn(Draw { ..draw_of(villages, schedule), tier })) == (tier == i + 1)
+  }
 }
 
 test "a saved draw kept at least `min_kept` schedules" {

@@ -2,10 +2,16 @@
 part of draw
 
 // How a try groups, deals and judges.
-data Setup { order: Order, nearby_meters: Meters, capacities: Capacities, limits: Limits }
+data Setup {
+  tier: Size,
+  order: Order,
+  nearby_meters: Meters,
+  capacities: TierCapacities,
+  limits: Limits,
+}
 
 // What a try found. `largest_group` counts villages.
-pub data Try { order: Order, largest_group: Size, kept: Size, discarded: Discarded }
+pub data Try { tier: Size, order: Order, largest_group: Size, kept: Size, discarded: Discarded }
 
 pub data Discarded {
   no_room: Size = 0,
@@ -72,7 +78,8 @@ fn Inputs.attempt(self, setup: Setup) -> Attempt {
   // Every count is true, and each schedule is counted once.
   claim {
     (found, groups) = (result.found, Groups(@villages, setup.nearby_meters))
-    found.order == setup.order
+    found.tier == setup.tier
+      and found.order == setup.order
       and found.largest_group == groups.largest()
       and found.kept == @kept_numbers(setup, groups, @plan.schedules).size
       and @has_discards(setup, groups, @plan.schedules, found.discarded)
@@ -131,7 +138,14 @@ fn Inputs.attempt(self, setup: Setup) -> Attempt {
     }
   }
 
-  found = Try { order: setup.order, largest_group: groups.largest(), kept: kept.size, discarded }
+  found = Try {
+    tier: setup.tier,
+    order: setup.order,
+    largest_group: groups.largest(),
+    kept: kept.size,
+    discarded,
+  }
+
   if kept.size < @plan.fewest_to_keep() { return Attempt { found, draw: none } }
 
   // The kept schedules could take gigabytes, so the chosen one is generated again.
@@ -146,7 +160,7 @@ fn Inputs.attempt(self, setup: Setup) -> Attempt {
     times_first: times_first[i],
   })
 
-  Attempt { found, draw: Draw { kept: kept.size, chosen, waves, placements } }
+  Attempt { found, draw: Draw { tier: setup.tier, kept: kept.size, chosen, waves, placements } }
 }
 
 fn count_first_wave(edit times_first: [Size], schedule: [Size]) {

@@ -12,7 +12,7 @@ proof fn each_is_counted_once(leaders: [Size], leader_of: [Size]) {
 }
 
 // If no wave has room for `needed` more villages, each has at most one fewer than that to spare.
-proof fn full_waves_spare_little(dealt: [Load], capacities: [Capacity], needed: Int) {
+proof fn full_waves_spare_little(dealt: [Load], capacities: [TierCapacity], needed: Int) {
   require dealt.size == capacities.size
   claim if every wave, load in dealt { load.villages + needed > capacities[wave] } {
     capacities.sum() <= dealt.sum(load => load.villages) + dealt.size * (needed - 1)
