@@ -245,6 +245,8 @@ def compare_with_record(published, record):
 def check(published):
     require("revealed" in published, "the lottery hasn't closed yet")
     revealed, plan, method = published["revealed"], published["plan"], method_of(published)
+    for key in ["min_kept", "fallbacks"]:
+        require((key in plan) == (method == 3), f"a plan has {key} if its method is 3, and only then")
     for party in ["service", "coordinator"]:
         require(hash_of(revealed[f"{party}_secret"]) == published[f"{party}_commitment"],
                 f"the {party}'s secret doesn't match its commitment")

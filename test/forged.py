@@ -20,22 +20,23 @@ def sealed(county, code, name="Akala", households=100, longitude=34):
     return {**village, "seal": audit.seal_of("lake", county, village)}
 
 
-def announced(stage, villages):
+def announced(stage, villages, **terms):
     """What's public about a lottery that has these villages, by county."""
     plan = {
         "nearby_meters": 0,
         "schedules": 10,
         "limits": {"size_gap": 100, "poverty_gap": 100, "phone_gap": 100},
         "counties": [{"code": county, "capacities": [5, 5]} for county in villages],
+        **terms,
     }
     return {"id": "lake", "stage": stage, "plan": plan, "villages": villages,
-            "service_commitment": audit.hash_of("tails"), "coordinator_commitment": audit.hash_of("heads")}
+            "service_commitment": audit.hash_of("a"), "coordinator_commitment": audit.hash_of("b")}
 
 
-def closed(villages, method=1):
+def closed(villages, method=1, **terms):
     """The same once it's closed, with the draws that these villages truly give by this method."""
-    published, seed = announced("closed", villages), audit.hash_of("tailsheads")
-    published["revealed"] = {"service_secret": "tails", "coordinator_secret": "heads", "seed": seed}
+    published, seed = announced("closed", villages, **terms), audit.hash_of("ab")
+    published["revealed"] = {"service_secret": "a", "coordinator_secret": "b", "seed": seed}
     published["draws"] = {}
     for county in published["plan"]["counties"]:
         profiles = {village["code"]: village["profile"] for village in villages[county["code"]]}
@@ -120,8 +121,9 @@ def test_a_draw_is_confirmed_only_by_the_method_that_is_shown_and_recorded():
     villages = {"siaya": [sealed("siaya", f"v{n}", longitude=spot) for n, spot in enumerate(spots)]}
     labels = [(1, {}), (1, {"method": 1}), (2, {"method": 2}), (3, {"method": 3})]
     for used, (shown, label), (recorded, record_label) in itertools.product([1, 2, 3], labels, labels):
-        published = {**closed(villages, used), **label}
-        record = {**announced("awaiting_secret", villages), **record_label}
+        terms = {"min_kept": 1, "fallbacks": []} if shown == 3 else {}
+        published = {**closed(villages, used, **terms), **label}
+        record = {**announced("awaiting_secret", villages, **terms), **record_label}
         assert passes_audit(published) == (used == shown), (used, label)
         assert passes_audit(published, record) == (used == shown == recorded), (used, label, record_label)
 
@@ -132,6 +134,56 @@ def test_an_unknown_method_is_refused_even_if_nothing_was_dealt():
         assert not passes_audit({**closed(villages), "method": method}), method
 
 
+def trios_and_pairs(min_kept, fallback_gap=50, method=3):
+    """A closed lottery whose tries keep 0, 4 and then 20 schedules."""
+    def terms(size_gap):
+        return {"nearby_meters": 1000, "limits": {"size_gap": size_gap, "poverty_gap": 5, "phone_gap": 5}}
+
+    villages = [sealed("siaya", f"{'abcde'[group]}{number + 1}", longitude=34 + group)
+                for group, size in enumerate([3, 3, 2, 2, 2]) for number in range(size)]
+    published = closed({"siaya": villages}, method, **terms(10), schedules=20, min_kept=min_kept,
+                       fallbacks=[{**terms(fallback_gap), "extra_places": 0}],
+                       counties=[{"code": "siaya", "capacities": [7, 7]}])
+    return {**published, "method": method}
+
+
+def test_a_draw_is_confirmed_only_from_the_first_try_that_keeps_enough():
+    for shown, (used, tier, chosen) in itertools.product([4, 5], [(4, 0, 17), (5, 1, 15)]):
+        draws = trios_and_pairs(used)["draws"]
+        assert (draws["siaya"]["tier"], draws["siaya"]["chosen_schedule"]) == (tier, chosen)
+        assert passes_audit({**trios_and_pairs(shown), "draws": draws}) == (shown == used)
+
+
+def test_a_wrong_tier_or_count_is_refused_and_so_is_a_missing_try():
+    forgeries = [
+        lambda draw: draw.update(tier=1 - draw["tier"]),
+        lambda draw: draw.pop("tier"),
+        lambda draw: draw.pop("tries"),
+        lambda draw: draw["tries"].pop(0),
+        lambda draw: draw["tries"].reverse(),
+        lambda draw: draw["tries"][0].update(tier=1),
+        lambda draw: draw["tries"][0].update(largest_group=2),
+        lambda draw: draw["tries"][0].update(kept=1),
+        lambda draw: draw["tries"][0]["discarded"].update(size_gap=19, phone_gap=1),
+        lambda draw: draw["tries"][0]["discarded"].pop("no_room"),
+    ]
+    for min_kept, forge in itertools.product([4, 5], forgeries):
+        published = trios_and_pairs(min_kept)
+        forge(published["draws"]["siaya"])
+        assert not passes_audit(published), published["draws"]
+
+
+def test_the_fallbacks_and_min_kept_are_the_recorded_ones_even_if_they_changed_nothing():
+    record = {**trios_and_pairs(4), "stage": "awaiting_secret"}
+    assert passes_audit(trios_and_pairs(4), record)
+    for other in [trios_and_pairs(3), trios_and_pairs(4, fallback_gap=60)]:
+        assert passes_audit(other) and not passes_audit(other, record)
+
+
+def test_an_earlier_method_cannot_hide_a_fallback():
+    assert not any(passes_audit(trios_and_pairs(5, method=method)) for method in [1, 2])
+
+
 test_a_seal_opens_in_just_one_way()
 test_a_name_cannot_hide_a_second_profile()
 test_a_village_cannot_have_two_profiles_to_choose_from()
@@ -139,3 +191,7 @@ test_a_lottery_is_confirmed_only_if_each_village_is_in_it_once()
 test_a_record_that_cannot_show_a_swap_gets_a_warning()
 test_a_draw_is_confirmed_only_by_the_method_that_is_shown_and_recorded()
 test_an_unknown_method_is_refused_even_if_nothing_was_dealt()
+test_a_draw_is_confirmed_only_from_the_first_try_that_keeps_enough()
+test_a_wrong_tier_or_count_is_refused_and_so_is_a_missing_try()
+test_the_fallbacks_and_min_kept_are_the_recorded_ones_even_if_they_changed_nothing()
+test_an_earlier_method_cannot_hide_a_fallback()
