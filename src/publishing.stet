@@ -71,7 +71,7 @@ fn State.opened_village(self, key: VillageKey) -> Village {
   Village { code: key.2, profile: contents.profile }
 }
 
-// Saves a county's outcome. The draw ran outside this change, since it can take a minute.
+// Saves a county's outcome. The draw ran outside this change, since it can take minutes.
 pub fn State.publish(edit self, id: Str, county: Str, finished: Finished) {
   claim (old self).has_inputs(id, county, finished.inputs)
   claim @outcomes.row((id, county)) == finished.inputs.draw_county()

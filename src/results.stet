@@ -16,12 +16,13 @@ import ./state { State, database }
 pub fn add_routes(edit router: http.Router<Text>) {
   router.read("GET /lotteries/:id/counties/:county/draw", show)
 
-  // The largest draw takes longer than a job usually may.
+  // The largest county's eight tries take six to eight minutes. A stopped draw starts over, so
+  // these leave room for a machine that's ten times slower.
   options = jobs.Options {
     give_up: :not_ever,
     max_concurrent: 2,
-    try_timeout: 20m,
-    limits: tasks.Limits { cpu: :total(10m) },
+    try_timeout: 160m,
+    limits: tasks.Limits { cpu: :total(80m) },
   }
 
   router.background(() => PendingDraws {}.run(database, :exact, run_draw, save, options))
