@@ -45,8 +45,34 @@ fn Inputs.fits(self, terms: Terms) -> Bool {
   @county.capacities.size <= @villages.size <= terms.capacities(@county).sum()
 }
 
+spec fn Setup.comes_before(self, later: Setup) -> Bool {
+  @tier < later.tier
+    or (@tier == later.tier and @order is :largest_first and later.order is :shuffled)
+}
+
 // Lists the tries that the county may need, in order.
 fn Inputs.setups(self) -> List<Setup> {
+  // Each is in a tier that has room, on that tier's terms and in one of the method's orders.
+  claim every setup in result {
+    @plan.tiers().get(setup.tier) is some(terms)
+      and @county.capacities.size <= @villages.size <= terms.capacities(@county).sum()
+      and setup.nearby_meters == terms.nearby_meters
+      and setup.capacities == terms.capacities(@county)
+      and setup.limits == terms.limits
+      and orders_to_try(@method, @county.capacities).has(setup.order)
+  }
+
+  // None of those is left out.
+  claim every tier, terms in @plan.tiers() {
+    if @county.capacities.size <= @villages.size <= terms.capacities(@county).sum() {
+      every order in orders_to_try(@method, @county.capacities) {
+        any setup in result { setup.tier == tier and setup.order == order }
+      }
+    }
+  }
+
+  claim every i in 1..result.size { result[i - 1].comes_before(result[i]) }
+
   var setups = List<Setup>()
   for tier, terms in @plan.tiers() {
     if not @fits(terms) { continue }
@@ -81,15 +107,6 @@ pub fn Inputs.draw_county(self) -> Report {
       and every wave, totals in draw.waves { describes(totals, @villages, draw.schedule(), wave) }
   }
 
-  // Villages that are shown in the same group share a wave.
-  claim if result.outcome is :drawn(draw) and @villages.all_distinct(village => village.code) {
-    every a in draw.placements {
-      every b in draw.placements {
-        if a.group == b.group { a.wave == b.wave }
-      }
-    }
-  }
-
   // The tries are made in order, and none is left out. Only a draw's last try keeps enough.
   claim result.tries.size <= @setups().size and every i, found in result.tries {
     found == @attempt(@setups()[i]).found
@@ -115,17 +132,6 @@ pub fn Inputs.draw_county(self) -> Report {
 
   claim if result.outcome is :no_draw(:too_few_kept) {
     any found in result.tries { found.kept > 0 }
-  }
-
-  // No village goes first with a count of none, or has to wait when its count made it certain.
-  claim if result.outcome is :drawn(draw) {
-    every placement in draw.placements {
-      if placement.wave == 0 {
-        0 < placement.times_first <= draw.kept
-      } else {
-        placement.times_first < draw.kept
-      }
-    }
   }
 
   // So the check at saving never leaves a county waiting for good.

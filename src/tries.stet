@@ -88,11 +88,36 @@ fn Inputs.attempt(self, setup: Setup) -> Attempt {
 
   claim (result.draw is not none) == (result.found.kept >= (@plan.min_kept else 1))
 
+  // The draw places every village, and meets this try's terms.
+  claim if result.draw is some(draw) {
+    draw.tier == setup.tier
+      and draw.kept == result.found.kept
+      and draw.placements.size == @villages.size
+      and every i, placement in draw.placements {
+        placement.code == @villages[i].code and placement.wave < setup.capacities.size
+      }
+  }
+
+  claim if result.draw is some(draw) {
+    keeps_neighbors_together(@villages, setup.nearby_meters, draw.schedule())
+      and draw.waves == balance.add_up(@villages, draw.schedule(), setup.capacities.size)
+      and meets_plan(draw.waves, setup.capacities, setup.limits)
+  }
+
   // A village's group is named for the first village that a chain of nearby pairs joins it to.
   claim if result.draw is some(draw) {
     leader_of = Groups(@villages, setup.nearby_meters).leader_of
     are_leaders(@villages, setup.nearby_meters, leader_of)
       and every i, leader in leader_of { draw.placements[i].group == @villages[leader].code }
+  }
+
+  // Villages that are shown in the same group share a wave.
+  claim if result.draw is some(draw) and @villages.all_distinct(village => village.code) {
+    every a in draw.placements {
+      every b in draw.placements {
+        if a.group == b.group { a.wave == b.wave }
+      }
+    }
   }
 
   // The waves are those of the kept schedule that the seed's roll picks, out of all that were kept.
@@ -111,6 +136,17 @@ fn Inputs.attempt(self, setup: Setup) -> Attempt {
     groups = Groups(@villages, setup.nearby_meters)
     every i, placement in draw.placements {
       placement.times_first == @times_first(setup, groups, @plan.schedules, i)
+    }
+  }
+
+  // No village goes first with a count of none, or has to wait when its count made it certain.
+  claim if result.draw is some(draw) {
+    every placement in draw.placements {
+      if placement.wave == 0 {
+        0 < placement.times_first <= draw.kept
+      } else {
+        placement.times_first < draw.kept
+      }
     }
   }
 
