@@ -103,7 +103,8 @@ test "the wait is a whole number of seconds up to 30 days, and a day if it's lef
   })
 }
 
-// Announces 20 schedules, 1,000 meters and limits of 10/5/5. `fields` goes first in the plan.
+// Announces 20 schedules, 1,000 meters and limits of 10/5/5. `fields` goes first in the plan, and
+// the secret is a plus followed by `fields`.
 fn announce_with(coordinator: TestClient, fields: Str) -> Reply {
   plan = Plan { ..example_plan(), min_kept: none, fallbacks: none }
   body =
@@ -390,6 +391,33 @@ test "closing publishes each county's waves and chances, or why it has no draw" 
       == drawn.int_at("schedules_kept")
     expect await_outcome("{lottery}/counties/busia").body
       == `{"status":"no_draw","reason":"too_few_villages","tries":[]}`
+  })
+}
+
+test "each county shows its own tier and tries, with every count" {
+  with_server(() => {
+    coordinator = log_in_coordinator()
+    fields = `"fallbacks":[{"nearby_meters":500},{"nearby_meters":0}],`
+    announced = announce_with(coordinator, fields)
+    lottery = "/lotteries/{announced.text_at("id")}"
+    (siaya, busia) = ("{lottery}/counties/siaya", "{lottery}/counties/busia")
+    (ann, bo) = (new_officer(coordinator, siaya, "ann"), new_officer(coordinator, busia, "bo"))
+    for step in [0, 4, 12, 16] { expect submit(ann, siaya, village_at(step)).status() == 201 }
+    for step in [100, 200] { expect submit(bo, busia, village_at(step)).status() == 201 }
+    wait(day)
+    wait_for_auditors(lottery)
+    expect close(coordinator, lottery, "+{fields}").status() == 200
+
+    (late, early) = (await_outcome(siaya), await_outcome(busia))
+    expect (early.int_at("tier"), early.int_at("tries.size")) == (0, 1)
+    expect (late.int_at("tier"), late.int_at("tries.size")) == (1, 3)
+    expect late.json_at("tries.1")
+      == `{"tier":0,"order":"shuffled","largest_group":4,"kept":0,"discarded":`
+        + `{"no_room":20,"empty_wave":0,"size_gap":0,"poverty_gap":0,"phone_gap":0}}`
+
+    power_loss()
+    start([])
+    expect anonymous().get("{siaya}/draw").body == late.body
   })
 }
 
