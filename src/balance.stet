@@ -1,6 +1,6 @@
 // Judges a schedule against the capacities and the balance limits. A schedule gives each village's
 // wave, counted from 0. Shares are compared by cross-multiplying, so nothing is rounded.
-import ./plan { TierCapacities, Limits, Percent }
+import ./plan { Limits, Percent, TierCapacities }
 import ./village { Profile, Village }
 
 pub data Totals { villages: Size, households: Size, poor_households: Size, phone_households: Size }

@@ -5,7 +5,7 @@ import server/store
 import ./balance { Fault, Totals, describes, first_fault, meets_plan }
 import ./dealing { Groups, Method, Order, orders_to_try }
 import ./dice { first_roll }
-import ./plan { TierCapacities, Code, County, Limits, Meters, Plan, Terms }
+import ./plan { Code, County, Limits, Meters, Plan, Terms, TierCapacities }
 import ./village { Village, are_leaders, keeps_neighbors_together, splits_neighbors }
 
 // `villages` is in the order of their codes.
@@ -19,7 +19,7 @@ pub data Placement {
 }
 
 pub data Draw {
-  kept: Size,    // How many schedules met the plan.
+  kept: Size,    // How many schedules its try kept.
   chosen: Size,  // The number of the one that was drawn, among all that were generated.
   waves: List<Totals>,
   placements: List<Placement>,

@@ -215,7 +215,7 @@ type Verdict = kept(Candidate) | discarded(Fault)
 
 // Generates the schedule with this number, and keeps it or says why not.
 fn Inputs.judge(self, setup: Setup, groups: Groups, number: Size) -> Verdict {
-  // No schedule that meets the plan is discarded, and any other counts under its first fault.
+  // No schedule that meets the terms is discarded, and any other counts under its first fault.
   claim match groups.deal(setup.order, setup.capacities, "{@seed}/{@county.code}/{number}") {
     none => result is :discarded(:no_room)
     some(schedule) => {

@@ -38,7 +38,7 @@ proof fn neighbors_link(villages: [Village], meters: Meters, i: Size, j: Size, a
   claim every k in 0..villages.size {
     are_chained(villages, meters, k, a) == are_chained(villages, meters, k, b)
   } by {
-    chains_connect(villages, meters, k, a, b)
+    chains_connect(villages, meters, k, a, b)  // for one direction
     chains_connect(villages, meters, k, b, a)  // for the other direction
   }
 
