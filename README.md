@@ -2,10 +2,10 @@
 
 An HTTP service that draws which villages start receiving a stipend in which wave.
 
-1. A coordinator announces a plan: each county's wave capacities, the balance limits, a deadline and a wait for auditors. The coordinator and the service each commit to a secret.
+1. A coordinator announces a plan: each county's wave capacities, the balance limits, any fallbacks, a deadline and a wait for auditors. The coordinator and the service each commit to a secret.
 2. Field officers submit village profiles. The public sees only each one's code and seal.
 3. At the deadline the lottery is locked, and auditors record the seals. After the wait the coordinator reveals their secret, and the two secrets make the seed.
-4. In each county, the service groups nearby villages, generates schedules, keeps the balanced ones and draws one. It publishes the waves, each village's chance of going first, and all that's needed to [redo the draw](audit/METHOD.md).
+4. In each county, the service groups nearby villages, generates schedules, keeps the balanced ones and draws one. If it keeps too few, it goes on to the fallbacks. It publishes the waves, each village's chance of going first, why schedules were discarded, and all that's needed to [redo the draw](audit/METHOD.md).
 
 ## Running it
 
@@ -26,6 +26,11 @@ lottery=$api/lotteries/$(curl -s $api/lotteries --oauth2-bearer $coordinator --j
     "title": "Siaya pilot", "deadline": "'$(date -u -d '5 seconds' +%FT%TZ)'",
     "audit_seconds": 3, "nearby_meters": 1000, "schedules": 10000,
     "limits": {"size_gap": 10, "poverty_gap": 5, "phone_gap": 5},
+    "min_kept": 100,
+    "fallbacks": [
+      {"extra_places": 1},
+      {"nearby_meters": 500, "limits": {"size_gap": 20, "poverty_gap": 10, "phone_gap": 10}}
+    ],
     "counties": [{"code": "siaya", "capacities": [3, 3]}]
   }}' | jq -r .id)
 
@@ -41,17 +46,23 @@ audit/audit.py record $lottery > tmp/record.json
 sleep 3
 curl -s $lottery/close --oauth2-bearer $coordinator --json '{"coordinator_secret":"'$secret'"}' | jq .revealed
 sleep 2
-curl -s $lottery/counties/siaya/draw | jq -c '.villages[]'
+curl -s $lottery/counties/siaya/draw | jq -c '{tier}, .tries[], .villages[]'
 audit/audit.py check $lottery tmp/record.json
 ```
 
 The wait is the plan's `audit_seconds`, from 1 to 2,592,000 (30 days), or 86,400 if it's left out. Once locked, a lottery shows `closes_from`, which is the time of its lock plus the wait. Until then, closing gets 409 `too_early`. A service that was down at the deadline locks the lottery when it starts, and still gives the whole wait. Downtime after the lock doesn't lengthen the wait.
 
-A county that can't meet its plan gets no draw, for good. So ask for many schedules, and leave some spare capacity. With (waves − 1) × (villages in the largest group − 1) spare places, every group finds room in every schedule. The waves still have to balance.
+### Fallbacks and tries
+The plan's own terms are tier 0, and up to three `fallbacks` are tiers 1 to 3. Each may give `limits` (all three), `nearby_meters` and `extra_places`, which adds 0 to 5,000 places to every wave. What it leaves out comes from tier 0, and not from the tier before. No two tiers may have the same terms. `min_kept` is the fewest kept schedules to draw from: 1 to `schedules`, or 1 if it's left out.
 
-A new lottery shows `method` 2. In a county whose capacities are all equal, that deals the groups with the most villages first. Where capacities differ, groups are dealt in shuffled order, since large ones would fill a small first wave and shut lone villages out of it. There, balance is rare if groups nearly fill the waves. Dealing by size can also miss every balanced schedule, as when the two largest groups would have to share a wave.
+A new lottery shows `method` 3. Each county goes through the tiers in order, and skips those with too few places. Where its capacities are all equal, a tier gets two tries: `largest_first`, which deals the groups with the most villages first, and then `shuffled`. Where they differ it gets only `shuffled`, since large groups would fill a small first wave and shut lone villages out of it. There, balance is rare if groups nearly fill the waves.
 
-Lotteries from before there was a wait keep their terms. They show `method` 1, which always deals in shuffled order, have no `audit_seconds` or `closes_from`, and close from their deadline. Back up the data before upgrading, since an earlier build refuses what this one saves.
+The draw comes from the first try that keeps `min_kept` schedules, and shows its `tier`. With or without a draw, `tries` lists each try's `tier`, `order`, `largest_group`, `kept` and `discarded`. A discarded schedule counts under the first that it fails of `no_room`, `empty_wave`, `size_gap`, `poverty_gap` and `phone_gap`.
+
+If no try keeps enough, the county gets no draw, for good. The reason is `too_few_villages`, `too_many_villages`, `no_schedule_kept` or `too_few_kept`. So ask for many schedules, announce fallbacks, and leave some spare capacity. With (waves − 1) × (villages in the largest group − 1) spare places, every group finds room in every schedule. The waves still have to balance.
+
+### Earlier lotteries
+They keep their terms, and show no `min_kept`, `fallbacks`, `tier` or `tries`. Those with `method` 2 get only the first of the tries above. Those from before there was a wait show `method` 1, which always deals in shuffled order, have no `audit_seconds` or `closes_from`, and close from their deadline. Back up the data before upgrading, since an earlier build refuses what this one saves. An earlier audit.py doesn't confirm method 3.
 
 ## Routes
 `COUNTY` stands for `/lotteries/:id/counties/:county`. A list takes `?limit=` and `?from=`, and returns `items`, with a `next` cursor if there are more.
@@ -66,30 +77,31 @@ Lotteries from before there was a wait keep their terms. They show `method` 1, w
 | `PUT`, `GET`, `DELETE COUNTY/villages/:code` | officer | Submit or correct, reread, or withdraw their own profile |
 | `GET COUNTY/villages` | anyone | Codes and seals, and once closed, profiles and salts |
 | `POST /lotteries/:id/close` | coordinator | Reveal the seed, which starts the draws |
-| `GET COUNTY/draw` | anyone | `pending`, `drawn` with waves and chances, or `no_draw` with a reason |
+| `GET COUNTY/draw` | anyone | `pending`, `drawn` with its tier, waves and chances, or `no_draw` with a reason. Both list the tries |
 
-A plan may have 47 counties, each with 24 waves, 5,000 villages and 100,000 schedules. A county at all three limits takes about a minute to draw.
+A plan may have 47 counties, each with 24 waves, 5,000 villages and 100,000 schedules. A county at all three limits takes about 45 seconds a try, and about six minutes if it needs all eight. The service keeps answering meanwhile, but other draws may wait their turn, and a restart begins an unfinished county again.
 
 ## How sure it is
 ### Proved
-**The draw** (src/draw.stet, village.stet and dealing.stet)
-- In a draw, each village is in exactly one wave. A group is just the villages that chains of nearby pairs join, and those with the same `group` share a wave.
-- Every schedule is checked against the capacities and the balance limits, exactly and on its true totals. It's kept if it passes, and only then.
-- There's no draw only if the reason given is true. With the spare capacity above, no schedule is discarded for lack of room.
-- Method 2 puts the shuffled groups in order of their number of villages, most first, and keeps the order of ties. Where capacities differ, and in method 1, the order is left as it is.
-- The waves are those of the kept schedule that the seed's roll picks. `schedules_kept` and `times_first` count the kept schedules.
+**The draw** (src/draw.stet, tries.stet, balance.stet, village.stet and dealing.stet)
+- The tries are those described above, in that order, each on its own tier's terms. A county is drawn from the first that keeps `min_kept` schedules, and from no other. It has no draw only if there's no such try, and the reason given is true.
+- A draw meets the distance, capacities and limits of the tier that it shows. Each village is in exactly one wave. A group is just the villages that chains of nearby pairs join, and those with the same `group` share a wave.
+- Every schedule is checked against its tier's capacities and limits, exactly and on its true totals. It's kept if it passes, and otherwise counts once, under its first fault. With the spare capacity above, no schedule is discarded for lack of room.
+- Each try's `largest_group`, `kept` and `discarded` are true, and its schedules add up to the plan's.
+- `largest_first` puts the shuffled groups in order of their number of villages, most first, and keeps the order of ties. `shuffled` leaves the order as it is.
+- The waves are those of the kept schedule that the seed's roll picks. `schedules_kept` and `times_first` count the schedules that the last try kept.
 
 These stop at the distance formula, the dice, and the loop that takes the groups in that order and picks each one's wave. So they don't show that the draw is fair. And `no_schedule_kept` means that none of the generated schedules qualified, not that none could.
 
 **What's stored and shown** (src/publishing.stet, results.stet and lotteries.stet)
 - A lottery shows its stored plan, method and `closes_from`.
 - A stored outcome is that draw, made from the stored plan, method and seed and all of the county's stored profiles. The draw's inputs are compared with the stored ones at each save, and only the state's own module can add an outcome.
-- The reply has all of the stored outcome, and each chance is rounded to the nearest millionth.
+- The reply has all of the stored outcome, with the tier and the tries just for method 3, and each chance is rounded to the nearest millionth.
 
 **Every route and job** (src/state.stet). Each of these is also checked on every save.
 - Only a coordinator announces, appoints, dismisses and closes.
-- A new lottery has a wait and method 2, and its coordinator's secret isn't empty.
-- A plan, a method and a seed never change. A seed is revealed once, no earlier than the deadline, by the secret that was committed to.
+- A new lottery has a wait, a `min_kept`, its fallbacks filled in and method 3, and its coordinator's secret isn't empty.
+- A plan with its fallbacks, a method and a seed never change. A seed is revealed once, no earlier than the deadline, by the secret that was committed to.
 - If a plan has a wait, the lock sets `closes_from` to its own time plus that wait, and nothing else sets or changes it. The seed is revealed only after the lock, and no earlier than `closes_from`.
 - No profile changes once the server's clock reaches the deadline. Nor does one, whatever the clock says, once the lottery is no longer shown as `open`.
 - No outcome is replaced or removed.
@@ -109,7 +121,7 @@ The proofs trust the server library's sign-in and storage. Those about a reply o
 
 ### Checked on every save, and not proved
 - A village's code is in only one of a lottery's counties, and a county has at most 5,000 villages.
-- Whatever made it, an outcome is checked again: a draw for its villages, totals, capacities, limits and neighbors, and a "no draw" for a reason that fits the number of villages. A true draw is proved to pass.
+- Whatever made it, an outcome is checked again: a draw for its villages, totals and `min_kept`, and its tier's capacities, limits and distance, and a "no draw" for a reason that fits the number of villages. The tries aren't redone there. A true draw is proved to pass.
 
 ### Only tested
 - The distance that "nearby" rests on is within half a percent of the true one.
@@ -117,9 +129,11 @@ The proofs trust the server library's sign-in and storage. Those about a reply o
 - Handlers pass on the real caller and request, and closing starts every county's draw. It survives races, crashes and disk faults.
 - A lottery moves to `awaiting_secret` at its deadline, or at the next start, and by then its last profile is saved.
 - Closing too early gets `too_early` whatever the secret, and a plan that gives no wait gets a day.
-- Lotteries that the earlier build stored, at each stage, show method 1 and no wait, close as they did, and pass the audit with the records taken then.
+- A bad `min_kept` or fallback gets 400, as do two tiers with the same terms.
+- The largest county gets its draw from the eighth try, while the service answers (slow/largest.py).
+- Lotteries that earlier builds stored with method 1 or 2, at each stage, show the same plan, close and are drawn as they were, and pass the audit with the records taken then.
 - Whoever can sign up can be appointed.
-- With a record from `awaiting_secret`, the audit notices a changed plan, method, profile or draw, an unknown method, a seal that could stand for two profiles, and a village that's listed twice.
+- With a record from `awaiting_secret`, the audit notices a changed plan, method, profile or draw, a wrong tier or count, a missing try, an unknown method, a seal that could stand for two profiles, and a village that's listed twice.
 - No route gives away a profile, a salt or the service's secret before closing. Two servers that differ only in those are sent the same reads and writes on every route, and their replies are compared, apart from ids, cursors, dates and the public hashes.
 - Generated requests break no rule and get no 500, in lotteries that are open, ready to close and closed.
 
