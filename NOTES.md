@@ -1,7 +1,7 @@
 # Notes
 
 ## Open questions for the owner
-None.
+- Should officers be able to search by name before closing? The ticket has `q` match names, but a name is part of the sealed profile, and anyone could spell it out from which searches find the village. That would break rule 5, so until closing `q` matches only codes, for every caller. To go further, names would have to be public from submission, or the list would have to know who's asking, and even then could match only that officer's own names.
 
 ## Rules that always hold
 1. In a county that has a draw, every village lands in exactly one wave.
@@ -13,6 +13,8 @@ None.
 7. Every published count is true. Anyone can redo the draw from what is published, and gets the same tries, waves and chances. Each profile matches its seal, and each secret its commitment.
 8. A new lottery's seed is never revealed until its seals have been final for the whole of its `audit_seconds`. That counts from the lock, and `closes_from` never changes.
 9. A new lottery has a wait, a `min_kept`, its fallbacks filled in and method 3, and its coordinator's secret isn't empty.
+10. A village's `wave` and `chance_first` in the list are those of its county's published draw. Both are shown if it has one, and neither otherwise.
+11. Paging through a search gives each of its results once, in the order of their codes.
 
 ## Other rules
 - A plan can't be amended or canceled, and a coordinator's secret can't be used for two lotteries. A lottery whose secret is lost stays sealed.
@@ -27,6 +29,7 @@ None.
 - "No draw" is final. A coordinator can announce a new lottery, even for villages that have a draw, but every lottery stays on the public list.
 - A wave's size counts its households, and its capacity counts its villages.
 - Profiles are public after closing, with their coordinates. They don't name the officer.
+- A search matches only what the list shows, so names match from closing on, even while the draw is pending. Each page is answered as things stand then, so a search that's paged across closing has to start again to find earlier names.
 - Nobody approves profiles. So an officer can overfill a county, which then falls to a later tier or has no draw, or enter a village under two codes, which then counts twice.
 - Before the deadline, a coordinator can dismiss an officer, appoint themselves and replace a profile. The public sees only a new seal. A coordinator can't be removed.
 - The server's operator is trusted not to read its disk.
