@@ -1,0 +1,1 @@
+	л█n\■pЙRЫ┼ёQ╟.ш─Э╡╦┐вехHkць
