@@ -100,7 +100,8 @@ fn Transcript.call(edit self, client: TestClient, method: Str, path: Str, body: 
 }
 
 // Each outsider calls each route, including any that's added later. A write is sent each kind of
-// body, with a right and a wrong guess at Ann's profile among them.
+// body, with a right and a wrong guess at Ann's profile among them. A search guesses at her
+// village's name in the same way, and "v" finds it by its code.
 fn Transcript.call_routes(edit self, outsiders: [TestClient], routes: [(Text, Text)]) {
   bodies = [
     json.encode(low()),
@@ -108,11 +109,12 @@ fn Transcript.call_routes(edit self, outsiders: [TestClient], routes: [(Text, Te
     announcement(),
     copy `{"coordinator_secret":"edge"}`,
   ]
+  queries: List<Text> = ["", "?limit=1", "?q={low().name}", "?q=township", "?q=v&limit=1"]
   for (method, pattern) in routes {
     for path in paths_for(pattern, @lottery) {
       for client in outsiders {
         if method == "GET" {
-          for query in ["", "?limit=1"] { @call(client, method, "{path}{query}") }
+          for query in queries { @call(client, method, "{path}{query}") }
         } else {
           for body in bodies { @call(client, method, path, body) }
         }

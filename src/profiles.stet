@@ -25,17 +25,34 @@ fn view_of(code: Str, envelope: Envelope, opened: Contents?) -> VillageView {
   VillageView { code, seal: envelope.seal, profile: opened?.profile, salt: opened?.salt }
 }
 
+type SearchText = Text where it.size <= 200, "must be at most 200 bytes"
+data Search is http.Query { q: SearchText = "" }
+
+// This looks only at what's shown. If it looked at a sealed name, anyone could spell that name out
+// from which searches find the village.
+fn VillageView.matches(self, text: Str) -> Bool {
+  part = text.lower_ascii()
+  @code.contains(part) or (@profile is some(opened) and opened.name.lower_ascii().contains(part))
+}
+
 fn list(
   _: Anyone,
   request: Request,
   id: Str,
   county: Str,
+  search: Search,
   wanted: PageWanted,
 ) -> Listing<VillageView> {
-  database.read(request, state => page_in(state, id, county, wanted))
+  database.read(request, state => page_in(state, id, county, search.q, wanted))
 }
 
-pub fn page_in(state: State, id: Str, county: Str, wanted: PageWanted) -> Listing<VillageView> {
+pub fn page_in(
+  state: State,
+  id: Str,
+  county: Str,
+  text: Str,
+  wanted: PageWanted,
+) -> Listing<VillageView> {
   // Until the reveal, the list has only codes and seals.
   claim if succeeds
       and state.lotteries.row(id) is some(lottery)
@@ -45,8 +62,9 @@ pub fn page_in(state: State, id: Str, county: Str, wanted: PageWanted) -> Listin
 
   _ = error.found(state.lottery_with_county(id, county))
   rows = state.envelopes.all().under((id, county))
-  page = rows.page(wanted.from, wanted.limit, (key, envelope) => {
-    view_of(key.2, envelope, access.open_in_public(state, key))
+  page = rows.page<VillageView>(wanted.from, wanted.limit, (key, envelope) => {
+    view = view_of(key.2, envelope, access.open_in_public(state, key))
+    if view.matches(text) { view } else { none }
   })
 
   Listing { items: page.items, next: page.next }

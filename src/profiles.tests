@@ -1,0 +1,192 @@
+// Tests of looking a village up.
+import json
+import server/scenarios { Reply, anonymous, day, wait }
+import ./plan { Capacities, County, Plan }
+import ./samples { example_plan, village_at }
+import ./scenes {
+  Opened, await_outcome, close, log_in_coordinator, new_officer, wait_for_auditors, with_server,
+}
+import ./seed { hash_of }
+import ./village { Village }
+
+with scenarios
+
+// Takes codes and names, and returns villages that are alike and stand alone.
+fn named(entries: [(Text, Text)]) -> List<Village> {
+  List.filled_by(entries.size, i => {
+    (code, name) = entries[i]
+    Village { code, profile: Profile { ..village_at(i * 10, 100, 30, 70).profile, name } }
+  })
+}
+
+fn six_villages() -> List<Village> {
+  named([
+    ("a1", "Ng'iya"),
+    ("b1", "Nyang'oma Kogelo"),
+    ("c1", "Bar Olengo"),
+    ("d1", "Mũthiga"),
+    ("e1", "KOGELO EAST"),
+    ("kogelo-2", "Bar Olengo"),
+  ])
+}
+
+fn plan_with(capacities: Capacities) -> Plan {
+  Plan { ..example_plan(), counties: [County { code: "siaya", capacities }] }
+}
+
+fn open_with(villages: [Village], capacities: Capacities) -> Opened {
+  coordinator = log_in_coordinator()
+  body =
+    json.object().put("plan", plan_with(capacities)).put("coordinator_commitment", hash_of("b"))
+  lottery = "/lotteries/{coordinator.post("/lotteries", body.finish()).text_at("id")}"
+  siaya = "{lottery}/counties/siaya"
+  ann = new_officer(coordinator, siaya, "ann")
+  for village in villages { expect scenes.submit(ann, siaya, village).status() == 201 }
+  Opened { coordinator, ann, lottery, siaya }
+}
+
+fn closed(take opened: Opened) -> Opened {
+  wait(day)
+  wait_for_auditors(opened.lottery)
+  expect close(opened.coordinator, opened.lottery, "b").status() == 200
+  opened
+}
+
+fn look_up(county: Str, text: Str, more: Str = "") -> Reply {
+  anonymous().get("{county}/villages?q={text.percent_encode()}{more}")
+}
+
+fn codes_in(reply: Reply) -> Text {
+  List.filled_by(reply.int_at("items.size"), i => reply.text_at("items.{i}.code")).join(" ")
+}
+
+const nothing_found = `{"items":[]}`
+
+test "a search finds part of a code or a name, and only A to Z match in either case" {
+  with_server(() => {
+    Opened { siaya, .. } = closed(open_with(six_villages(), [3, 3]))
+    expect await_outcome(siaya).text_at("status") == "drawn"
+    expect look_up(siaya, "").body == anonymous().get("{siaya}/villages").body
+    for (text, codes) in [
+      ("", "a1 b1 c1 d1 e1 kogelo-2"),
+      ("kogelo", "b1 e1 kogelo-2"),
+      ("KoGeLo", "b1 e1 kogelo-2"),
+      ("bar olengo", "c1 kogelo-2"),
+      ("ng'", "a1 b1"),
+      ("C1", "c1"),
+      ("mũ", "d1"),
+      (" kogelo", "b1"),
+      ("kogelo ", "e1"),
+      (" ", "b1 c1 e1 kogelo-2"),
+    ] {
+      expect codes_in(look_up(siaya, text)) == codes
+    }
+
+    for text in ["mu", "MŨ", ".", "*", "a1ng", "%", "_", "ng’", "bar+olengo", "siaya", "\n"] {
+      expect look_up(siaya, text).body == nothing_found
+    }
+  })
+}
+
+test "`limit` counts a search's results, and `next` is given only if there are more" {
+  with_server(() => {
+    Opened { siaya, .. } = closed(open_with(six_villages(), [3, 3]))
+    first = look_up(siaya, "kogelo", "&limit=2")
+    expect codes_in(first) == "b1 e1"
+    second = look_up(siaya, "kogelo", "&limit=2&from={first.text_at("next")}")
+    expect codes_in(second) == "kogelo-2" and not second.contains("next")
+
+    only = look_up(siaya, "ng'", "&limit=2")
+    expect codes_in(only) == "a1 b1" and not only.contains("next")
+  })
+}
+
+test "a search has at most 200 bytes and a county of the plan, and other lists ignore it" {
+  with_server(() => {
+    Opened { coordinator, lottery, siaya, .. } = closed(open_with(six_villages(), [3, 3]))
+    for (letter, most) in [("x", 200), ("ũ", 100)] {
+      expect look_up(siaya, letter.repeat(most)).body == nothing_found
+      expect look_up(siaya, letter.repeat(most + 1)).status() == 400
+    }
+
+    expect look_up("{lottery}/counties/busia", "kogelo").status() == 404
+    for path in [copy "/lotteries", "{siaya}/officers"] {
+      expect coordinator.get("{path}?q={"x".repeat(201)}").int_at("items.size") == 1
+    }
+  })
+}
+
+test "before the deadline, a village is found by its code until it's withdrawn" {
+  with_server(() => {
+    Opened { ann, siaya, .. } = open_with(six_villages(), [3, 3])
+    seal = ann.get("{siaya}/villages/b1").text_at("seal")
+    only_seal = json.object().put("code", "b1").put("seal", seal).finish()
+    expect look_up(siaya, "b1").json_at("items") == "[{only_seal}]"
+
+    expect ann.delete("{siaya}/villages/b1").status() == 204
+    expect look_up(siaya, "b1").body == nothing_found
+  })
+}
+
+test "until closing, a search matches no sealed name" {
+  with_server(() => {
+    Opened { siaya, .. } = open_with(six_villages(), [3, 3])
+    wait(each(0s, day, day * 2))
+    expect codes_in(look_up(siaya, "kogelo")) == "kogelo-2"
+    expect look_up(siaya, "olengo").body == nothing_found
+
+    // Later names have an "a", which a `next` would give away.
+    page = look_up(siaya, "a", "&limit=1")
+    expect codes_in(page) == "a1" and not page.contains("next")
+  })
+}
+
+test "a search goes on from its cursor, though villages come and go between pages" {
+  with_server(() => {
+    Opened { ann, siaya, .. } = open_with(six_villages(), [3, 3])
+    first = look_up(siaya, "1", "&limit=2")
+    expect codes_in(first) == "a1 b1"
+
+    expect ann.delete("{siaya}/villages/b1").status() == 204
+    expect scenes.submit(ann, siaya, village_at(100)).status() == 201
+    expect codes_in(look_up(siaya, "1", "&from={first.text_at("next")}")) == "c1 d1 e1 v100"
+  })
+}
+
+// Returns the codes on each page.
+fn pages_of(county: Str, text: Str, limit: Int) -> List<Text> {
+  var pages = List<Text>(), from = ""
+  loop {
+    page = look_up(county, text, "&limit={limit}&from={from}")
+    pages.push(codes_in(page))
+    if not page.contains("next") { return pages }
+    from = page.text_at("next")
+  }
+}
+
+test "paging gives each result once, in order, whichever villages match" {
+  // Each set of these villages has a number, which is in the names of just its members.
+  codes: List<Text> = ["b", "a10", "a", "a2", "a-1"]
+  var members = Map<Int, List<Text>>(), entries = List<(Text, Text)>()
+  for i, code in codes {
+    var name = ""
+    for set in 1..32 {
+      if (set >> i) & 1 == 0 { continue }
+      name.add("({set})")
+      members.get_or_insert(set, []).push(code)
+    }
+
+    entries.push((code, name))
+  }
+
+  with_server(() => {
+    Opened { siaya, .. } = closed(open_with(named(entries), [3, 3]))
+    for set, found in members {
+      in_order = found.sorted()
+      for limit in 1..=6 {
+        expected = in_order.chunks(limit).map(page => page.join(" "))
+        expect pages_of(siaya, "({set})", limit) == expected
+      }
+    }
+  })
+}
