@@ -26,6 +26,13 @@ pub data Draw {
   tier: Size = 0,  // The default is for those that were saved before there were fallbacks.
 }
 
+// The placements are in the order of their codes, as the villages were.
+pub fn Draw.placement_of(self, code: Str) -> Placement {
+  at = @placements.partition_point(placement => placement.code < code)
+  if @placements.get(at) is some(found) and found.code == code { return found }
+  panic("a draw has each of its county's villages, in order")
+}
+
 pub type NoDraw = too_few_villages | too_many_villages | no_schedule_kept | too_few_kept
 pub type Outcome = drawn(Draw) | no_draw(NoDraw)
 

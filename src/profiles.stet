@@ -7,6 +7,7 @@ import ./access
 import ./envelope { Contents, Envelope, VillageKey }
 import ./paging { Listing, PageWanted }
 import ./plan { Code }
+import ./results { Chance }
 import ./seed { Hash, new_secret }
 import ./state { State, database }
 import ./village { Profile }
@@ -18,7 +19,16 @@ pub fn add_routes(edit router: http.Router<Text>) {
   router.write("DELETE /lotteries/:id/counties/:county/villages/:code", withdraw)
 }
 
-pub data VillageView { code: Text, seal: Hash, profile: Profile?, salt: Text? }
+// Only the list shows `wave` and `chance_first`.
+pub data VillageView {
+  code: Text,
+  seal: Hash,
+  profile: Profile?,
+  salt: Text?,
+  wave: Int? = none,
+  chance_first: Chance? = none,
+}
+
 VillageView is Json
 
 fn view_of(code: Str, envelope: Envelope, opened: Contents?) -> VillageView {
@@ -64,7 +74,9 @@ pub fn page_in(
   rows = state.envelopes.all().under((id, county))
   page = rows.page<VillageView>(wanted.from, wanted.limit, (key, envelope) => {
     view = view_of(key.2, envelope, access.open_in_public(state, key))
-    if view.matches(text) { view } else { none }
+    if not view.matches(text) { return none }
+    placement = results.placement_in(state, key)
+    VillageView { ..view, wave: placement?.wave, chance_first: placement?.chance_first }
   })
 
   Listing { items: page.items, next: page.next }

@@ -1,6 +1,6 @@
 // Tests of looking a village up.
 import json
-import server/scenarios { Reply, anonymous, day, wait }
+import server/scenarios { Reply, anonymous, day, set_disk_fault, wait }
 import ./plan { Capacities, County, Plan }
 import ./samples { example_plan, village_at }
 import ./scenes {
@@ -188,5 +188,50 @@ test "paging gives each result once, in order, whichever villages match" {
         expect pages_of(siaya, "({set})", limit) == expected
       }
     }
+  })
+}
+
+// Returns the code, wave and chance of each village in one of a reply's lists.
+fn starts_in(reply: Reply, list: Str) -> List<Text> {
+  List.filled_by(reply.int_at("{list}.size"), i => {
+    ["code", "wave", "chance_first"].map(field => reply.json_at("{list}.{i}.{field}")).join(" ")
+  })
+}
+
+fn shows_a_start(reply: Reply) -> Bool { reply.contains("wave") or reply.contains("chance_first") }
+
+test "the list shows each village's wave and chance as the draw does, with or without a search" {
+  entries = ["b", "a10", "a", "a2", "a-1", "0"].map(code => (copy code, copy "Akala"))
+  with_server(() => {
+    Opened { ann, siaya, .. } = closed(open_with(named(entries), [2, 2, 2]))
+    drawn = starts_in(await_outcome(siaya), "villages")
+    expect starts_in(anonymous().get("{siaya}/villages"), "items") == drawn
+    expect starts_in(look_up(siaya, "1"), "items") == drawn[2..4]
+
+    own = ann.get("{siaya}/villages/b")
+    expect own.status() == 200 and not shows_a_start(own)
+  })
+}
+
+test "a county with no draw can be searched by name, and shows no wave or chance" {
+  with_server(() => {
+    Opened { siaya, .. } = closed(open_with(six_villages(), [2, 2]))
+    expect await_outcome(siaya).text_at("reason") == "too_many_villages"
+    found = look_up(siaya, "olengo")
+    expect codes_in(found) == "c1 kogelo-2" and not shows_a_start(found)
+  })
+}
+
+test "while the draw is pending, names match but no wave or chance is shown" {
+  with_server(() => {
+    opened = open_with(six_villages(), [3, 3])
+    set_disk_fault(:slow(1s))
+    Opened { siaya, .. } = closed(opened)
+    early = look_up(siaya, "olengo")
+    expect anonymous().get("{siaya}/draw").text_at("status") == "pending"
+    expect codes_in(early) == "c1 kogelo-2" and not shows_a_start(early)
+
+    drawn = starts_in(await_outcome(siaya), "villages")
+    expect starts_in(look_up(siaya, "olengo"), "items") == [drawn[2], drawn[5]]
   })
 }

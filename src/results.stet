@@ -8,7 +8,8 @@ import server/jobs
 import server/saved_state { Tx }
 import server/verbs { Verbs }
 import ./balance { Totals }
-import ./draw { Draw, NoDraw, Try }
+import ./draw { Draw, NoDraw, Placement, Try }
+import ./envelope { VillageKey }
 import ./finished { Finished }
 import ./plan { Plan }
 import ./state { State, database }
@@ -80,8 +81,15 @@ data WaveView {
   phone_households: Int,
 }
 
-type Chance = Decimal(6)
-data PlacementView { code: Text, group: Text, wave: Int, times_first: Int, chance_first: Chance }
+pub type Chance = Decimal(6)
+
+pub data PlacementView {
+  code: Text,
+  group: Text,
+  wave: Int,
+  times_first: Int,
+  chance_first: Chance,
+}
 
 fn show(_: Anyone, request: Request, id: Str, county: Str) -> OutcomeView {
   database.read(request, state => outcome_in(state, id, county))
@@ -147,21 +155,32 @@ fn view_of(draw: Draw, tries: List<Try>?) -> DrawView {
     WaveView { wave: wave + 1, villages, households, poor_households, phone_households }
   })
 
-  placements = draw.placements.map(placement => PlacementView {
-    code: placement.code,
-    group: placement.group,
-    wave: placement.wave + 1,
-    times_first: placement.times_first,
-    chance_first: Chance.from_ratio(placement.times_first, draw.kept, :half_up)
-      else panic("a draw has kept a schedule"),
-  })
-
   DrawView {
     tier: if tries is none { none } else { draw.tier },
     tries,
     schedules_kept: draw.kept,
     chosen_schedule: draw.chosen,
     waves,
-    villages: placements,
+    villages: draw.placements.map(placement => placement_view(placement, draw.kept)),
   }
+}
+
+fn placement_view(placement: Placement, kept: Size) -> PlacementView {
+  PlacementView {
+    code: placement.code,
+    group: placement.group,
+    wave: placement.wave + 1,
+    times_first: placement.times_first,
+    chance_first: Chance.from_ratio(placement.times_first, kept, :half_up)
+      else panic("a draw has kept a schedule"),
+  }
+}
+
+// Returns what its county's draw shows of a stored village, or none if there's no draw.
+pub fn placement_in(state: State, key: VillageKey) -> PlacementView? {
+  (id, county, code) = key
+  try state.outcomes.read((id, county), report => {
+    :drawn(draw) = report.outcome else return none
+    some(placement_view(draw.placement_of(code), draw.kept))
+  })
 }

@@ -7,7 +7,7 @@ import subprocess
 import sys
 from pathlib import Path
 
-from support.service import Service, random_profile
+from support.service import Service, expect_lists_show_draws, random_profile
 
 sys.path.insert(0, str(Path(__file__).resolve().parents[1] / "audit"))
 import audit
@@ -73,6 +73,7 @@ with Service() as service:
         service.start()
         draws += [service.await_draw(path, county) for county in profiles]
         run_audit("check", os.environ["URL"] + path, "record.json")
+        expect_lists_show_draws(audit.fetch(os.environ["URL"] + path))
 
     outcomes = {draw.get("reason", "drawn") for draw in draws}
     assert outcomes == {"drawn", "too_few_villages", "too_many_villages", "no_schedule_kept", "too_few_kept"}, outcomes

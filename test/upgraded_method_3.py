@@ -1,5 +1,5 @@
 #!/usr/bin/env python3
-"""A lottery that was drawn before villages could be looked up keeps its draw, and passes the audit.
+"""A lottery from before there was a search keeps its draw, passes the audit and can be searched.
 
 support/method-3 has the data that the last such build wrote, and the records that its audit took
 before closing and after the draw. That build was changed only to make the service's secret "a", so
@@ -10,6 +10,7 @@ import os
 import shutil
 import sys
 from pathlib import Path
+from urllib.parse import quote
 
 from support.service import Service
 
@@ -28,3 +29,18 @@ with Service(officer_name="bo") as service:
     for record in [locked, drawn]:
         audit.compare_with_record(published, record)
     audit.check(published)
+
+    waves, chances = [1, 1, 2, 1, 2, 2], [0.55, 0.55, 0.45, 0.55, 0.4, 0.5]
+    listed = {village["code"]: {**village, "wave": wave, "chance_first": chance}
+              for village, wave, chance in zip(drawn["villages"]["siaya"], waves, chances)}
+    assert published["villages"]["siaya"] == list(listed.values())
+    for text, codes in [
+        ("", "a1 b1 c1 d1 e1 kogelo-2"),
+        ("kogelo", "b1 e1 kogelo-2"),
+        ("KoGeLo", "b1 e1 kogelo-2"),
+        ("bar olengo", "c1 kogelo-2"),
+        ("ng'", "a1 b1"),
+        ("C1", "c1"),
+    ]:
+        found = service.call("GET", f"{path}/counties/siaya/villages?q={quote(text)}")
+        assert found == {"items": [listed[code] for code in codes.split()]}, (text, found)

@@ -77,6 +77,15 @@ class Service:
         return self.await_change(f"{path}/counties/{county}/draw", "status", "pending")
 
 
+def expect_lists_show_draws(published):
+    """Takes what the audit fetched. A list has its own county's waves and chances, or none."""
+    def starts(villages):
+        return [(it["code"], it["wave"], it["chance_first"]) for it in villages if it.keys() & {"wave", "chance_first"}]
+
+    for county, draw in published["draws"].items():
+        assert starts(published["villages"][county]) == starts(draw.get("villages", [])), county
+
+
 def random_profile(rng, degrees):
     """A village somewhere in a square of this width, which straddles the equator."""
     households = rng.randint(40, 300)
