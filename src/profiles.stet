@@ -7,7 +7,7 @@ import ./access
 import ./envelope { Contents, Envelope, VillageKey }
 import ./paging { Listing, PageWanted }
 import ./plan { Code }
-import ./results { Chance }
+import ./results { Chance, OutcomeView }
 import ./seed { Hash, new_secret }
 import ./state { State, database }
 import ./village { Profile }
@@ -56,6 +56,14 @@ fn list(
   database.read(request, state => page_in(state, id, county, search.q, wanted))
 }
 
+// It has the wave and the chance that this outcome gives its code, or neither if there's no draw.
+spec fn VillageView.agrees_with(self, outcome: OutcomeView) -> Bool {
+  :drawn(draw) = outcome else return @wave is none and @chance_first is none
+  any placed in draw.villages {
+    placed.code == @code and @wave == placed.wave and @chance_first == placed.chance_first
+  }
+}
+
 pub fn page_in(
   state: State,
   id: Str,
@@ -70,16 +78,44 @@ pub fn page_in(
     every shown in result.items { shown.profile is none and shown.salt is none }
   }
 
+  claim if results.outcome_in(state, id, county) returns published {
+    if succeeds {
+      every shown in result.items { shown.agrees_with(published) }
+    }
+  }
+
   _ = error.found(state.lottery_with_county(id, county))
   rows = state.envelopes.all().under((id, county))
-  page = rows.page<VillageView>(wanted.from, wanted.limit, (key, envelope) => {
-    view = view_of(key.2, envelope, access.open_in_public(state, key))
-    if not view.matches(text) { return none }
-    placement = results.placement_in(state, key)
-    VillageView { ..view, wave: placement?.wave, chance_first: placement?.chance_first }
+  page = rows.page<VillageView>(wanted.from, wanted.limit, ((_, _, code), envelope) => {
+    search_result(state, (id, county, code), envelope, text)
   })
 
   Listing { items: page.items, next: page.next }
+}
+
+// Returns a village's item in the list, or none if the search leaves it out.
+fn search_result(state: State, key: VillageKey, envelope: Envelope, text: Str) -> VillageView? {
+  // A village is found just by its code or, once the seed is revealed, by its stored name.
+  claim if state.lotteries.row(key.0) is some(lottery)
+      and state.envelopes.row(key)?.inside() is some(stored) {
+    (result is not none)
+      == (key.2.contains(text.lower_ascii())
+        or (lottery.seed.is_revealed()
+          and stored.profile.name.lower_ascii().contains(text.lower_ascii())))
+  }
+
+  claim if result is some(shown) and (shown.profile is not none or shown.salt is not none) {
+    state.lotteries.row(key.0) is some(lottery) and lottery.seed.is_revealed()
+  }
+
+  claim if results.outcome_in(state, key.0, key.1) returns published {
+    if result is some(shown) { shown.agrees_with(published) }
+  }
+
+  view = view_of(key.2, envelope, access.open_in_public(state, key))
+  if not view.matches(text) { return none }
+  placement = results.placement_in(state, key)
+  VillageView { ..view, wave: placement?.wave, chance_first: placement?.chance_first }
 }
 
 fn show_own(caller: SignedIn<Text>, id: Str, county: Str, code: Code) -> VillageView {

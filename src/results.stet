@@ -64,7 +64,7 @@ OutcomeView is Json { tag = :member("status") }
 data NoDrawView { reason: NoDraw, tries: List<Try>? }
 
 // Only a lottery with method 3 shows `tier` and `tries`.
-data DrawView {
+pub data DrawView {
   tier: Size?,
   tries: List<Try>?,
   schedules_kept: Int,
@@ -178,6 +178,13 @@ fn placement_view(placement: Placement, kept: Size) -> PlacementView {
 
 // Returns what its county's draw shows of a stored village, or none if there's no draw.
 pub fn placement_in(state: State, key: VillageKey) -> PlacementView? {
+  claim if outcome_in(state, key.0, key.1) returns published {
+    match published {
+      :drawn(shown) => result is some(found) and found.code == key.2 and shown.villages.has(found)
+      :pending | :no_draw(_) => result is none
+    }
+  }
+
   (id, county, code) = key
   try state.outcomes.read((id, county), report => {
     :drawn(draw) = report.outcome else return none
