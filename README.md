@@ -6,6 +6,7 @@ An HTTP service that draws which villages start receiving a stipend in which wav
 2. Field officers submit village profiles. The public sees only each one's code and seal.
 3. At the deadline the lottery is locked, and auditors record the seals. After the wait the coordinator reveals their secret, and the two secrets make the seed.
 4. In each county, the service groups nearby villages, generates schedules, keeps the balanced ones and draws one. If it keeps too few, it goes on to the fallbacks. It publishes the waves, each village's chance of going first, why schedules were discarded, and all that's needed to [redo the draw](audit/METHOD.md).
+5. Anyone can look a village up by its name or code, and see when it starts.
 
 ## Running it
 
@@ -48,6 +49,8 @@ curl -s $lottery/close --oauth2-bearer $coordinator --json '{"coordinator_secret
 sleep 2
 curl -s $lottery/counties/siaya/draw | jq -c '{tier}, .tries[], .villages[]'
 audit/audit.py check $lottery tmp/record.json
+curl -sG $lottery/counties/siaya/villages --data-urlencode 'q=village 3' |
+  jq -c '.items[] | {code, name: .profile.name, wave, chance_first}'
 ```
 
 The wait is the plan's `audit_seconds`, from 1 to 2,592,000 (30 days), or 86,400 if it's left out. Once locked, a lottery shows `closes_from`, which is the time of its lock plus the wait. Until then, closing gets 409 `too_early`. A service that was down at the deadline locks the lottery when it starts, and still gives the whole wait. Downtime after the lock doesn't lengthen the wait.
@@ -60,6 +63,11 @@ A new lottery shows `method` 3. Each county goes through the tiers in order, and
 The draw comes from the first try that keeps `min_kept` schedules, and shows its `tier`. With or without a draw, `tries` lists each try's `tier`, `order`, `largest_group`, `kept` and `discarded`. A discarded schedule counts under the first that it fails of `no_room`, `empty_wave`, `size_gap`, `poverty_gap` and `phone_gap`.
 
 If no try keeps enough, the county gets no draw, for good. The reason is `too_few_villages`, `too_many_villages`, `no_schedule_kept` or `too_few_kept`. So ask for many schedules, announce fallbacks, and leave some spare capacity. With (waves − 1) × (villages in the largest group − 1) spare places, every group finds room in every schedule. The waves still have to balance.
+
+### Looking a village up
+Given a `q`, a county's list of villages has only those whose code or name contains it. **Until closing, only codes match,** since a name is part of the sealed profile. The letters A to Z match in either case. Everything else has to match exactly, and there are no wildcards. An empty `q` is the same as none, and one of more than 200 bytes gets 400. Results are in the order of their codes, and `limit` counts results. Send the same `q` with each page.
+
+Once a county has a draw, each item of its list shows `wave` and `chance_first`, with or without `q`, and whatever the lottery's method.
 
 ### Earlier lotteries
 They keep their terms, and show no `min_kept`, `fallbacks`, `tier` or `tries`. Those with `method` 2 get only the first of the tries above. Those from before there was a wait show `method` 1, which always deals in shuffled order, have no `audit_seconds` or `closes_from`, and close from their deadline. Back up the data before upgrading, since an earlier build refuses what this one saves. An earlier audit.py doesn't confirm method 3.
@@ -75,7 +83,7 @@ They keep their terms, and show no `min_kept`, `fallbacks`, `tier` or `tries`. T
 | `GET COUNTY/officers` | coordinator | List the officers |
 | `PUT`, `DELETE COUNTY/officers/:name` | coordinator | Appoint or dismiss one |
 | `PUT`, `GET`, `DELETE COUNTY/villages/:code` | officer | Submit or correct, reread, or withdraw their own profile |
-| `GET COUNTY/villages` | anyone | Codes and seals, and once closed, profiles and salts |
+| `GET COUNTY/villages` | anyone | Codes and seals, and once closed, profiles and salts. Once drawn, waves and chances. `?q=` searches it |
 | `POST /lotteries/:id/close` | coordinator | Reveal the seed, which starts the draws |
 | `GET COUNTY/draw` | anyone | `pending`, `drawn` with its tier, waves and chances, or `no_draw` with a reason. Both list the tries |
 
@@ -93,10 +101,12 @@ A plan may have 47 counties, each with 24 waves, 5,000 villages and 100,000 sche
 
 These stop at the distance formula, the dice, and the loop that takes the groups in that order and picks each one's wave. So they don't show that the draw is fair. And `no_schedule_kept` means that none of the generated schedules qualified, not that none could.
 
-**What's stored and shown** (src/publishing.stet, results.stet and lotteries.stet)
+**What's stored and shown** (src/publishing.stet, results.stet, profiles.stet and lotteries.stet)
 - A lottery shows its stored plan, method and `closes_from`.
 - A stored outcome is that draw, made from the stored plan, method and seed and all of the county's stored profiles. The draw's inputs are compared with the stored ones at each save, and only the state's own module can add an outcome.
 - The reply has all of the stored outcome, with the tier and the tries just for method 3, and each chance is rounded to the nearest millionth.
+- Each village on a page of the list has the `wave` and `chance_first` that the draw's own reply gives it, and has neither if that's `pending` or `no_draw`.
+- A stored village passes a search just if its code contains `q` or, once the seed is revealed, its name does, with A to Z in either case. That the pages hold every village that passes is only tested.
 
 **Every route and job** (src/state.stet). Each of these is also checked on every save.
 - Only a coordinator announces, appoints, dismisses and closes.
@@ -113,7 +123,7 @@ These stop at the distance formula, the dice, and the loop that takes the groups
 - From `closes_from` on, the right secret closes a lottery. If it has no wait, that's from its deadline on.
 
 **What's hidden until closing** (src/access.stet, profiles.stet and privacy.stet)
-- A stored profile is opened only for its own officer, and the list of villages has no profiles or salts.
+- A stored profile is opened only for its own officer, and the list of villages has no profiles or salts. Whether a village passes a search depends on its code alone.
 - Rereading, submitting, withdrawing, asking for the draw and a refused closing give the same answer whatever another officer's profile is under its seal, and whatever the service's secret is. That leaves out whether a code is taken.
 - A lottery shows nothing of the service's secret but its hash.
 
@@ -132,10 +142,12 @@ The proofs trust the server library's sign-in and storage. Those about a reply o
 - A bad `min_kept` or fallback gets 400, as do two tiers with the same terms.
 - The largest county gets its draw from the eighth try, while the service answers (slow/largest.py).
 - Lotteries that earlier builds stored with method 1 or 2, at each stage, show the same plan, close and are drawn as they were, and pass the audit with the records taken then.
+- Paging through a search gives each result once, in order, with a `next` only if there are more, even in the largest county (slow/largest_search.py). A `q` that's too long gets 400.
+- A method 3 lottery that an earlier build drew can be searched, keeps its draw and passes the audit. Stored lotteries of every method list their waves and chances.
 - Whoever can sign up can be appointed.
 - With a record from `awaiting_secret`, the audit notices a changed plan, method, profile or draw, a wrong tier or count, a missing try, an unknown method, a seal that could stand for two profiles, and a village that's listed twice.
-- No route gives away a profile, a salt or the service's secret before closing. Two servers that differ only in those are sent the same reads and writes on every route, and their replies are compared, apart from ids, cursors, dates and the public hashes.
+- No route gives away a profile, a salt or the service's secret before closing. Two servers that differ only in those are sent the same reads and writes on every route, including searches for a sealed name, and their replies are compared, apart from ids, cursors, dates and the public hashes.
 - Generated requests break no rule and get no 500, in lotteries that are open, ready to close and closed.
 
 ### Not covered
-Profiles aren't encrypted on the server's disk, and its operator is trusted not to read it. One who did could also foresee the draw if the coordinator's secret is shared or can be guessed. An empty secret is refused at announcement, but no other weak secret can be detected. An audit without a record from `awaiting_secret` can't show that no profile was swapped. The wait goes by the server's clock, and includes the time that the lock takes to save, so a very short one may leave no time for a record. Nothing checks what a reply's timing gives away, that a profile is truthful, or that one village wasn't entered under two codes. NOTES.md has the other limits that the owner has accepted.
+Profiles aren't encrypted on the server's disk, and its operator is trusted not to read it. One who did could also foresee the draw if the coordinator's secret is shared or can be guessed. An empty secret is refused at announcement, but no other weak secret can be detected. An audit without a record from `awaiting_secret` can't show that no profile was swapped. The audit checks the waves and chances in the draw's reply, and not those that the list repeats. The wait goes by the server's clock, and includes the time that the lock takes to save, so a very short one may leave no time for a record. Nothing checks what a reply's timing gives away, that a profile is truthful, or that one village wasn't entered under two codes. NOTES.md has the other limits that the owner has accepted.
