@@ -94,40 +94,40 @@ A plan may have 47 counties, each with 24 waves, 5,000 villages and 100,000 sche
 **The draw** (src/draw.stet, tries.stet, balance.stet, village.stet and dealing.stet)
 - The tries are those described above, in that order, each on its own tier's terms. A county is drawn from the first that keeps `min_kept` schedules, and from no other. It has no draw only if there's no such try, and the reason given is true.
 - A draw meets the distance, capacities and limits of the tier that it shows. Each village is in exactly one wave. A group is just the villages that chains of nearby pairs join, and those with the same `group` share a wave.
-- Every schedule is checked against its tier's capacities and limits, exactly and on its true totals. It's kept if it passes, and otherwise counts once, under its first fault. With the spare capacity above, no schedule is discarded for lack of room.
-- Each try's `largest_group`, `kept` and `discarded` are true, and its schedules add up to the plan's.
-- `largest_first` puts the shuffled groups in order of their number of villages, most first, and keeps the order of ties. `shuffled` leaves the order as it is.
+- Every schedule that places all the groups is checked against its tier's capacities and limits, without rounding. It's kept if it passes, and otherwise counts once, under its first fault. With the spare places advised under "Fallbacks and tries", every schedule places all the groups.
+- Each try's `largest_group`, `kept` and `discarded` are true, and the kept and discarded add up to the plan's `schedules`.
+- `largest_first` sorts the shuffled groups so that those with the most villages come first, and ties keep their order. `shuffled` doesn't sort them.
 - The waves are those of the kept schedule that the seed's roll picks. `schedules_kept` and `times_first` count the schedules that the last try kept.
 
-These stop at the distance formula, the dice, and the loop that takes the groups in that order and picks each one's wave. So they don't show that the draw is fair. And `no_schedule_kept` means that none of the generated schedules qualified, not that none could.
+It isn't proved that the draw is fair. The distance formula and the random numbers are only tested. So is the dealing: that the groups take their turns in that order, which wave each gets, and that a schedule counts as `no_room` only when a group fits nowhere. And `no_schedule_kept` means that none of the generated schedules qualified, not that none could.
 
 **What's stored and shown** (src/publishing.stet, results.stet, profiles.stet and lotteries.stet)
 - A lottery shows its stored plan, method and `closes_from`.
-- A stored outcome is that draw, made from the stored plan, method and seed and all of the county's stored profiles. The draw's inputs are compared with the stored ones at each save, and only the state's own module can add an outcome.
-- The reply has all of the stored outcome, with the tier and the tries just for method 3, and each chance is rounded to the nearest millionth.
-- Each village on a page of the list has the `wave` and `chance_first` that the draw's own reply gives it, and has neither if that's `pending` or `no_draw`.
-- A stored village passes a search just if its code contains `q` or, once the seed is revealed, its name does, with A to Z in either case. That the pages hold every village that passes is only tested.
+- A county's stored outcome is made as above. That it was made from the stored plan, method and seed, and all of the county's profiles, is checked each time one is saved.
+- The draw's reply shows the stored outcome, with each chance rounded to the nearest millionth. Only method 3 shows the tier and the tries.
+- Each village on a page of the list has the `wave` and `chance_first` that the draw's own reply gives it, and has neither if that's `pending` or `no_draw`. That each listed village is found in the draw is checked on every call.
+- A village matches a search if its code contains `q` or, after closing, its name does, and not otherwise. A to Z match in either case. That the pages list all of the county's matches, and no other village, is only tested.
 
 **Every route and job** (src/state.stet). Each of these is also checked on every save.
 - Only a coordinator announces, appoints, dismisses and closes.
 - A new lottery has a wait, a `min_kept`, its fallbacks filled in and method 3, and its coordinator's secret isn't empty.
-- A plan with its fallbacks, a method and a seed never change. A seed is revealed once, no earlier than the deadline, by the secret that was committed to.
+- A lottery's plan, fallbacks, method and seed never change. A seed is revealed once, no earlier than the deadline, by the secret that was committed to.
 - If a plan has a wait, the lock sets `closes_from` to its own time plus that wait, and nothing else sets or changes it. The seed is revealed only after the lock, and no earlier than `closes_from`.
 - No profile changes once the server's clock reaches the deadline. Nor does one, whatever the clock says, once the lottery is no longer shown as `open`.
 - No outcome is replaced or removed.
 - Only a county's officers change its profiles, and never those of a colleague who still serves.
-- A profile is saved with its own seal, in one of the plan's counties.
+- A profile is saved with its own seal, in one of the plan's counties. That the seal covers every part of the profile is only tested.
 
 **What's accepted** (src/profiles.stet and lotteries.stet)
-- A submission or a withdrawal that keeps those rules is accepted, unless the code is taken or there's nothing to withdraw. The profile is stored as it was sent. The quota or a full disk can still refuse the save.
+- A submission or a withdrawal that keeps those rules is accepted, unless another county has the code or there's nothing to withdraw. The profile is stored as it was sent. Saving it can still be refused, if the county has 5,000 villages already.
 - From `closes_from` on, the right secret closes a lottery. If it has no wait, that's from its deadline on.
 
 **What's hidden until closing** (src/access.stet, profiles.stet and privacy.stet)
-- A stored profile is opened only for its own officer, and the list of villages has no profiles or salts. Whether a village passes a search depends on its code alone.
-- Rereading, submitting, withdrawing, asking for the draw and a refused closing give the same answer whatever another officer's profile is under its seal, and whatever the service's secret is. That leaves out whether a code is taken.
+- A stored profile is opened only for its own officer, and the list of villages has no profiles or salts. Whether a village matches a search depends on its code alone.
+- When someone rereads, submits or withdraws a profile, asks for the draw or is refused a closing, the reply gives away nothing of another officer's profile or of the service's secret. That the public seal and the `code_taken` refusal give nothing away isn't proved.
 - A lottery shows nothing of the service's secret but its hash.
 
-The proofs trust the server library's sign-in and storage. Those about a reply or an acceptance end at the function that a handler calls. None says that a call won't panic.
+The proofs trust the server library's sign-in and storage. They don't cover restoring a backup, after which a lottery can be closed and drawn again. That each route hands the real caller and request to the proved code, and sends back its answer, is only tested. No proof rules out a call failing with a server error, as on a full disk.
 
 ### Checked on every save, and not proved
 - A village's code is in only one of a lottery's counties, and a county has at most 5,000 villages.
