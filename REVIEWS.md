@@ -28,3 +28,33 @@ Each of these was seen, and could hurt someone. None is counted as a bug, since 
 8. **A village can have no chance of going first.** A pair and a lone village under [1, 2] got chances of 0, 0 and 1. A `min_kept` of 500 was met by 732 copies of the one possible schedule.
 9. **The audit is slow, and silent while it works.** For 650 villages and 10,000 schedules it took 14 s, and the service 0.4 s. At that rate, the largest county would take 18 minutes or more for each try.
 10. **Secrecy rests on the operator.** Names can be read in the data files, and a coordinator's secret of one newline was accepted.
+
+## 2027-01-08, of ce34e2a
+**No bug found.** The code is the same as above, so this review looked where that one didn't.
+
+### What was tried, on the built service
+- **A disk that refuses writes,** by a limit on the process's file size, at a submission, the lock, closing and the saving of a draw. Callers got 507, the lock and the draw were saved once the limit was lifted, and the wait counted from that lock.
+- **A changed clock,** in the simulator only: a year ahead and back, and three hours back while a lottery was open and while its draws were pending.
+- **Storage.** 70,000 corrections and withdrawals by eight writers, through twelve kills, lost nothing that was acknowledged. Also SIGTERM and SIGINT during a draw, a second process on the same data, and one officer using up a 128 MB memory limit, after which another could still submit and be drawn.
+- **Upgrading straight from the first build** (5cfd79b), with lotteries open, past their deadline, mid-draw and drawn. All four passed the audit. An earlier build then refused the data and left it usable.
+- **Size.** The largest county got its draw from the eighth try in 356 s, and the slowest answer meanwhile took 40 ms. 47 counties of 650 villages, with 100,000 schedules, took 47 s, and didn't hold up a small lottery. Of 30 submissions racing for a county's last ten places, ten got in. Also 1,000 lotteries with one deadline, and 100 readers at once.
+- **Requests.** An idempotency key used again with another path, body or caller, a cursor from another list, HEAD, encoded paths, exponents, repeated JSON keys, bad UTF-8, and dismissing and reappointing an officer. The log held no sealed name, secret, password or token, and a secret that was sent too early wasn't stored.
+
+Not tried: a disk that's really full, the machine's real clock changing, and a real proxy.
+
+### For the owner to decide
+Each of these was seen, and could hurt someone. None is counted as a bug, since each is a stated limit, the server library's way, or beyond what the service promises. The numbers go on from those above.
+
+11. **A coordinator's leaked password works for good.** Restarting with a new `COORDINATOR_PASSWORD` changed nothing and logged no warning: the old one got 200 and the new one 401. After a second coordinator was added, the first could still dismiss the officer of the second's lottery, appoint themselves and withdraw a village. Should there be a way to change a password, or remove a coordinator?
+12. **One typo can cost a county its draw.** Of 24 villages with 100 households, one was entered with 1,000. With four waves of 8, and the README's limits and fallbacks, the county got `no_schedule_kept`. Only that officer could see the number while it could be corrected. Should a plan be able to bound a village's households?
+13. **A clock that's briefly ahead can freeze a lottery.** Five seconds at a year ahead locked an open one. With the clock right again it refused profiles, and its `closes_from` stayed a year away. NOTES.md says that the lock is final, but not that closing is put off too. The only way on is a new lottery, with every profile entered again.
+14. **Auditors can be left with no usable record.**
+    - `audit.py record` before the deadline exits with 0 and says nothing. The warning comes only from `check`, when it's too late for another record. With a profile changed after the record, `check` warned, and still exited with 0.
+    - With no record at all, `check` prints just what a full audit does.
+    - A service that was stopped just after the lock, for the whole wait, could be closed as soon as it started. Should downtime count toward the wait?
+15. **A published chance can be far from the real one.** With `schedules` 1, six identical villages under [3, 3] were shown chances of 1, 0, 0, 0, 1 and 1, though each had an even chance before the seed was known. Any try that keeps just one schedule shows only 0 and 1, and `min_kept` is 1 if it's left out. Should that default be higher?
+16. **A resident can type a name rightly and find nothing.** `Ng’iya`, with the curly apostrophe that many phones type, didn't find `Ng'iya`, nor did a straight one find a curly one. `Mũthiga` didn't find the same name stored with a combining tilde. The ticket asks for exact matching, and a name can't be mended after the deadline. Should those forms match each other?
+17. **Neighbors across a county line can start in different waves.** Two villages at the same coordinates, in two counties, got waves 1 and 2. Does the evaluation need them together?
+18. **A secret that isn't text seals a lottery for good.** A commitment to 32 raw bytes, as from hashing a key file, was accepted. They weren't UTF-8, so closing couldn't take them, and their hex got `wrong_secret`. A secret of 70,000 bytes got 413. A secret can't be tried until the wait is over.
+19. **Wrong passwords from a shared address keep an officer from logging in.** While a stranger guessed at one name, the right password got 429 from the same address, and 200 from another. Callers behind a proxy share its address unless `STET_BEHIND_PROXY` is set, which the README doesn't mention.
+20. **Restoring data under a running service can lose a profile that got a receipt.** With the data folder swapped for an earlier copy, one more profile got 201 before writes were refused, and it was gone after a restart. With a data file overwritten in place, three got 201, and the next start refused the data as damaged. The README doesn't say to stop the service first.
