@@ -1,5 +1,7 @@
 #!/usr/bin/env python3
 """The audit exits with 0 only for a full record, and says what's wrong with any other."""
+import copy
+import itertools
 import json
 
 from support.replay import check, record, run_lottery, with_counties
@@ -48,6 +50,44 @@ def test_an_earlier_audits_record_is_full_unless_it_shows_a_closing():
     expect_swap_not_ruled_out(check([drawn], as_an_earlier_audit_saved(locked, locked, drawn)))
 
 
+def test_whenever_the_lottery_moves_on_a_record_is_full_only_if_all_of_it_is_from_the_wait():
+    # A record of these three counties takes ten requests.
+    for stages in itertools.combinations_with_replacement(lottery._fields, 10):
+        taken = record([getattr(lottery, stage) for stage in stages])
+        if set(stages) == {"locked"}:
+            assert taken.status == check([lottery.drawn], taken.stdout).status == 0
+        else:
+            can_take_another = stages[-1] in ["open", "locked"]
+            expect_not_full(taken, "too early" if can_take_another else "too late", lottery.drawn)
+
+
+def test_any_opened_profile_makes_a_record_too_late_whatever_stage_is_shown():
+    for county, position in itertools.product(["siaya", "busia"], range(6)):
+        lying = copy.deepcopy(lottery.locked)
+        lying["villages"][county][position] = lottery.pending["villages"][county][position]
+        expect_not_full(record([lying]), "too late", lottery.drawn)
+
+
+def test_a_check_passes_only_if_some_record_is_full_and_none_disagrees():
+    def with_another_seal(text):
+        return text.replace(siaya.locked["villages"]["siaya"][2]["seal"], "0" * 64)
+
+    def with_another_plan(text):
+        return text.replace('"schedules": 20', '"schedules": 21')
+
+    early, full, late = [record([snapshot]).stdout for snapshot in [siaya.open, siaya.locked, siaya.drawn]]
+    cut_off = record([siaya.locked, siaya.drawn]).stdout
+    harmless = [early, with_another_seal(early), cut_off, late]  # A profile may change until the deadline.
+    disagreeing = [*map(with_another_seal, [full, cut_off, late]), *map(with_another_plan, [early, full])]
+    for count in range(3):
+        for records in itertools.permutations([full, *harmless, *disagreeing], count):
+            expected = 1 if set(records) & set(disagreeing) else 0 if full in records else 2
+            assert check([siaya.drawn], *records).status == expected
+
+
+test_whenever_the_lottery_moves_on_a_record_is_full_only_if_all_of_it_is_from_the_wait()
+test_any_opened_profile_makes_a_record_too_late_whatever_stage_is_shown()
+test_a_check_passes_only_if_some_record_is_full_and_none_disagrees()
 test_only_a_record_from_the_wait_is_full()
 test_a_lottery_that_closes_during_a_record_makes_it_too_late()
 test_an_earlier_audits_record_is_full_unless_it_shows_a_closing()
