@@ -15,10 +15,12 @@
 9. A new lottery has a wait, a `min_kept`, its fallbacks filled in and method 3, and its coordinator's secret isn't empty.
 10. A village's `wave` and `chance_first` in the list are those of its county's published draw. Both are shown if it has one, and neither otherwise.
 11. Paging through a search gives each of its results once, in the order of their codes.
+12. The audit exits with 0 only if a full record and the draw agree.
 
 ## Other rules
 - A plan can't be amended or canceled, and a coordinator's secret can't be used for two lotteries. A lottery whose secret is lost stays sealed.
 - A lottery is locked just after its deadline, by the server's clock, and only then shows `awaiting_secret`. That's final, even if the clock was ahead. Until the lock is saved it shows `open`, but refuses profiles.
+- A record that shows any sign of closing is too late, even if it was begun too early. One from an earlier audit, which read the stage only once, is full if that was `awaiting_secret`, and it holds no opened profile and no outcome.
 - `audit_seconds` is a whole number from 1 to 2,592,000, and 86,400 if it's left out. A null is refused. Closing before the lock, or before `closes_from`, gets `too_early` whatever the secret.
 - A null is refused for `min_kept`, for `fallbacks` and for a fallback's fields. Tiers are compared for sameness after they're filled in.
 - `min_kept` counts a schedule as often as it comes up, so it doesn't promise that many different ones.

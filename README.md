@@ -69,6 +69,15 @@ Given a `q`, a county's list of villages has only those whose code or name conta
 
 Once a county has a draw, each item of its list shows `wave` and `chance_first`, with or without `q`, and whatever the lottery's method.
 
+### Auditing
+Run `audit.py record` during the wait, and `audit.py check` after the draws, with any number of records. A record is **full** only if the lottery showed `awaiting_secret` both before and after its seals were read, and it holds no opened profile.
+
+| Exit status | `record` | `check` |
+|-|-|-|
+| 0 | The record is full | Everything agrees, and at least one record is full |
+| 2 | It's still printed, and standard error says whether it's too early or too late. If it's too early, take another | Everything agrees, but no record is full, so a swapped profile can't be ruled out |
+| 1 | The lottery couldn't be read | Something disagrees, couldn't be read or isn't published yet |
+
 ### Earlier lotteries
 They keep their terms, and show no `min_kept`, `fallbacks`, `tier` or `tries`. Those with `method` 2 get only the first of the tries above. Those from before there was a wait show `method` 1, which always deals in shuffled order, have no `audit_seconds` or `closes_from`, and close from their deadline. Back up the data before upgrading, since an earlier build refuses what this one saves. An earlier audit.py doesn't confirm method 3.
 
@@ -145,9 +154,10 @@ The proofs trust the server library's sign-in and storage. They don't cover rest
 - Paging through a search gives each result once, in order, with a `next` only if there are more, even in the largest county (slow/largest_search.py). A `q` that's too long gets 400.
 - A method 3 lottery that an earlier build drew can be searched, keeps its draw and passes the audit. Stored lotteries of every method list their waves and chances.
 - Whoever can sign up can be appointed.
-- With a record from `awaiting_secret`, the audit notices a changed plan, method, profile or draw, a wrong tier or count, a missing try, an unknown method, a seal that could stand for two profiles, and a village that's listed twice.
+- The audit exits with 0 only with a full record, whenever the lottery locks or closes among its requests.
+- With a full record, the audit notices a changed plan, method, profile or draw, a wrong tier or count, a missing try, an unknown method, a seal that could stand for two profiles, and a village that's listed twice.
 - No route gives away a profile, a salt or the service's secret before closing. Two servers that differ only in those are sent the same reads and writes on every route, including searches for a sealed name, and their replies are compared, apart from ids, cursors, dates and the public hashes.
 - Generated requests break no rule and get no 500, in lotteries that are open, ready to close and closed.
 
 ### Not covered
-Profiles aren't encrypted on the server's disk, and its operator is trusted not to read it. One who did could also foresee the draw if the coordinator's secret is shared or can be guessed. An empty secret is refused at announcement, but no other weak secret can be detected. An audit without a record from `awaiting_secret` can't show that no profile was swapped. The audit checks the waves and chances in the draw's reply, and not those that the list repeats. The wait goes by the server's clock, and includes the time that the lock takes to save, so a very short one may leave no time for a record. Nothing checks what a reply's timing gives away, that a profile is truthful, or that one village wasn't entered under two codes. NOTES.md has the other limits that the owner has accepted.
+Profiles aren't encrypted on the server's disk, and its operator is trusted not to read it. One who did could also foresee the draw if the coordinator's secret is shared or can be guessed. An empty secret is refused at announcement, but no other weak secret can be detected. An audit without a full record can't show that no profile was swapped. The audit checks the waves and chances in the draw's reply, and not those that the list repeats. The wait goes by the server's clock, and includes the time that the lock takes to save, so a very short one may leave no time for a record. Nothing checks what a reply's timing gives away, that a profile is truthful, or that one village wasn't entered under two codes. NOTES.md has the other limits that the owner has accepted.

@@ -10,7 +10,9 @@ There are three methods. The steps below are those of method 3, and the earlier 
 - **Seals.** A profile's seal is the hash of `SALT/LOTTERY/COUNTY/CODE/LATITUDE/LONGITUDE/HOUSEHOLDS/POOR/PHONE/NAME`, with the coordinates in whole millionths of a degree. Each submission gets a new random salt. Check that no part but the name has a slash, or one seal could stand for two profiles.
 - **Codes.** Check that each village's code is listed just once in the whole lottery.
 
-Save the plan, the method, the commitments and the seals between the deadline and closing: read the lottery until its `stage` is `awaiting_secret`, and then list the seals. Finish before its `closes_from`, which is the earliest that it can close. A lottery with no `audit_seconds` can close at its deadline. Without your own copy, a check shows only that the service's account agrees with itself.
+Save the plan, the method, the commitments and the seals between the deadline and closing: read the lottery until its `stage` is `awaiting_secret`, list the seals, and read it again. Finish before its `closes_from`, which is the earliest that it can close. A lottery with no `audit_seconds` can close at its deadline.
+
+Your record is **full** only if the lottery showed `awaiting_secret` both before and after you read the seals, and the record holds no opened profile and no outcome. Without a full record, a check can't rule out a swapped profile.
 
 ## At closing
 The **seed** is the hash of the service's secret followed by the coordinator's. Then each county goes through the tiers by itself, in order.

@@ -4,6 +4,9 @@
     audit.py record LOTTERY_URL > record.json    before closing, saves the plan, method, commitments and seals
     audit.py check LOTTERY_URL [record.json]     after closing, does the whole draw again
 
+It exits with 0 for a full record, or a check that agrees with one. It exits with 1 if anything isn't
+confirmed, and with 2 if the only fault is that no record is full.
+
 It shares no code with the service, and is written to be read and not to be fast.
 """
 import itertools
@@ -12,6 +15,7 @@ import sys
 from collections import Counter
 from fractions import Fraction
 from hashlib import sha256
+from pathlib import Path
 from urllib.parse import quote
 from urllib.request import urlopen
 
@@ -20,6 +24,10 @@ FAULTS = ["no_room", "empty_wave", "size_gap", "poverty_gap", "phone_gap"]
 
 
 class Mismatch(Exception):
+    pass
+
+
+class NoFullRecord(Exception):
     pass
 
 
@@ -224,6 +232,25 @@ def fetch(url):
     return published
 
 
+def take_record(url):
+    record = fetch(url)
+    record["stage_after"] = get(url)["stage"]
+    return record
+
+
+def why_not_full(record):
+    """Returns None for a full record, whose seals were all read while they were final and the seed unknown."""
+    # An earlier audit saved no stage_after. But it read each county's draw after its seals.
+    stages = {record["stage"], record.get("stage_after", record["stage"])}
+    has_outcome = any(draw["status"] != "pending" for draw in record["draws"].values())
+    has_profile = any("profile" in village for villages in record["villages"].values() for village in villages)
+    if "closed" in stages or has_outcome or has_profile:
+        return "it's too late, since the lottery closed before the record was finished"
+    if stages != {"awaiting_secret"}:
+        return "it's too early, so take another once the lottery shows awaiting_secret"
+    return None
+
+
 def compare_with_record(published, record):
     for key in ["id", "plan", "coordinator_commitment", "service_commitment"]:
         require(published[key] == record[key], f"the {key} isn't the recorded one")
@@ -272,15 +299,20 @@ def check(published):
 def main(arguments):
     match arguments:
         case ["record", url]:
-            print(json.dumps(fetch(url), indent=1))
-        case ["check", url, *records]:
+            record = take_record(url)
+            print(json.dumps(record, indent=1))
+            if why := why_not_full(record):
+                raise NoFullRecord(why)
+        case ["check", url, *paths]:
             published = fetch(url)
-            for path in records:
-                with open(path) as record:
-                    compare_with_record(published, json.load(record))
+            records = [json.loads(Path(path).read_text()) for path in paths]
+            for record in records:
+                compare_with_record(published, record)
             check(published)
             for county, draw in published["draws"].items():
                 print(f"{county}: {draw['status']}, as published")
+            if all(why_not_full(record) for record in records):
+                raise NoFullRecord("a swapped profile can't be ruled out")
         case _:
             sys.exit(__doc__)
 
@@ -290,3 +322,6 @@ if __name__ == "__main__":
         main(sys.argv[1:])
     except (Mismatch, OSError) as problem:
         sys.exit(f"Not confirmed: {problem}")
+    except NoFullRecord as problem:
+        print(f"No full record: {problem}", file=sys.stderr)
+        sys.exit(2)

@@ -12,7 +12,7 @@ import shutil
 import sys
 from pathlib import Path
 
-from support.service import Service, expect_lists_show_draws
+from support.service import Service, audit_status, expect_lists_show_draws
 
 sys.path.insert(0, str(Path(__file__).resolve().parents[1] / "audit"))
 import audit
@@ -40,6 +40,7 @@ with Service(officer_name="bo") as service:
         published = audit.fetch(os.environ["URL"] + path)
         audit.compare_with_record(published, record)
         audit.check(published)
+        assert audit_status(path, record) == (0 if record["stage"] == "awaiting_secret" else 2)
         expect_lists_show_draws(published)
         for shown in [before, published]:
             assert shown["method"] == 2 and shown["plan"] == plan, shown

@@ -12,7 +12,7 @@ import sys
 from pathlib import Path
 from urllib.parse import quote
 
-from support.service import Service
+from support.service import Service, audit_status
 
 sys.path.insert(0, str(Path(__file__).resolve().parents[1] / "audit"))
 import audit
@@ -29,6 +29,7 @@ with Service(officer_name="bo") as service:
     for record in [locked, drawn]:
         audit.compare_with_record(published, record)
     audit.check(published)
+    assert [audit_status(path, record) for record in [locked, drawn]] == [0, 2]
 
     waves, chances = [1, 1, 2, 1, 2, 2], [0.55, 0.55, 0.45, 0.55, 0.4, 0.5]
     listed = {village["code"]: {**village, "wave": wave, "chance_first": chance}

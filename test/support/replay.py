@@ -15,7 +15,8 @@ from pathlib import Path
 from unittest import mock
 from urllib.parse import parse_qs, urlsplit
 
-AUDIT = str(Path(__file__).resolve().parents[2] / "audit" / "audit.py")
+from support.service import AUDIT
+
 PAGE_SIZE = 4
 NAMES = {"a1": "Ng'iya", "b1": "Nyang\u2019oma Kogelo", "c1": "Bar Olengo",
          "d1": "M\u0169thiga", "e1": "Mu\u0303thiga East", "f1": "Muthiga"}
@@ -68,6 +69,8 @@ def with_counties(stages, *counties):
     for snapshot in stages:
         plan = snapshot["lottery"]["plan"]
         plan["counties"] = [it for county in counties for it in plan["counties"] if it["code"] == county]
+        for part in ["villages", "draws"]:
+            snapshot[part] = {county: snapshot[part][county] for county in counties}
     return stages
 
 
