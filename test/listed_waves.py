@@ -1,6 +1,8 @@
 #!/usr/bin/env python3
 """The audit passes the list that residents read only if it gives the draw's waves and chances."""
 import copy
+import itertools
+import json
 
 from support.replay import check, record, run_lottery, with_counties
 from support.service import Service
@@ -51,6 +53,26 @@ def test_an_honest_draw_is_never_called_false_whenever_it_finishes():
         expect_not_called_false(check([lottery.pending] * requests_before + [lottery.drawn], full))
 
 
+def test_a_village_passes_only_with_just_what_its_countys_draw_gives_it():
+    full = record([lottery.locked]).stdout
+    busia_finished_first = {**lottery.pending, "draws": {**lottery.drawn["draws"], "siaya": {"status": "pending"}}}
+    snapshots = [lottery.drawn, lottery.pending, busia_finished_first]
+    for snapshot, county, position in itertools.product(snapshots, ["siaya", "busia"], [0, 3, 4, 5]):
+        village = snapshot["villages"][county][position]
+        chance = village.get("chance_first", 0.5)
+        waves = [{}] + [{"wave": it} for it in [0, 1, 2, "1", True, None]]
+        chances = [{}] + [{"chance_first": it} for it in [chance, chance - 0.000001, str(chance), None]]
+        for wave, chance_first in itertools.product(waves, chances):
+            served = relisted(snapshot, county, position, {**wave, **chance_first})
+            checked = check([served], full)
+            if json.dumps(served) != json.dumps(snapshot):
+                expect_named(checked, county, village["code"])
+            else:
+                expect_not_called_false(checked)
+                assert (checked.status == 0) == (snapshot is lottery.drawn)
+
+
+test_a_village_passes_only_with_just_what_its_countys_draw_gives_it()
 test_a_wrong_or_missing_wave_or_chance_is_named()
 test_a_county_with_no_draw_passes_only_if_it_lists_no_wave()
 test_an_honest_draw_is_never_called_false_whenever_it_finishes()
