@@ -15,7 +15,7 @@
 9. A new lottery has a wait, a `min_kept`, its fallbacks filled in and method 3, and its coordinator's secret isn't empty.
 10. A village's `wave` and `chance_first` in the list are those of its county's published draw. Both are shown if it has one, and neither otherwise.
 11. Paging through a search gives each of its results once, in the order of their codes.
-12. The audit exits with 0 only if a full record and the draw agree.
+12. The audit exits with 0 only if a full record, the draw and the list all agree.
 
 ## Other rules
 - A plan can't be amended or canceled, and a coordinator's secret can't be used for two lotteries. A lottery whose secret is lost stays sealed.

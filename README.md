@@ -70,7 +70,7 @@ Given a `q`, a county's list of villages has only those whose code or name conta
 Once a county has a draw, each item of its list shows `wave` and `chance_first`, with or without `q`, and whatever the lottery's method.
 
 ### Auditing
-Run `audit.py record` during the wait, and `audit.py check` after the draws, with any number of records. A record is **full** only if the lottery showed `awaiting_secret` both before and after its seals were read, and it holds no opened profile.
+Run `audit.py record` during the wait, and `audit.py check` after the draws, with any number of records. A record is **full** only if the lottery showed `awaiting_secret` both before and after its seals were read, and it holds no opened profile. `check` compares the records with what's published, redoes each draw, and names the county and the village if the list's wave or chance isn't the draw's.
 
 | Exit status | `record` | `check` |
 |-|-|-|
@@ -155,9 +155,10 @@ The proofs trust the server library's sign-in and storage. They don't cover rest
 - A method 3 lottery that an earlier build drew can be searched, keeps its draw and passes the audit. Stored lotteries of every method list their waves and chances.
 - Whoever can sign up can be appointed.
 - The audit exits with 0 only with a full record, whenever the lottery locks or closes among its requests.
+- The audit names a village whose listed wave or chance is wrong, missing, or shown without a draw. It never calls an honest draw false for finishing during the check.
 - With a full record, the audit notices a changed plan, method, profile or draw, a wrong tier or count, a missing try, an unknown method, a seal that could stand for two profiles, and a village that's listed twice.
 - No route gives away a profile, a salt or the service's secret before closing. Two servers that differ only in those are sent the same reads and writes on every route, including searches for a sealed name, and their replies are compared, apart from ids, cursors, dates and the public hashes.
 - Generated requests break no rule and get no 500, in lotteries that are open, ready to close and closed.
 
 ### Not covered
-Profiles aren't encrypted on the server's disk, and its operator is trusted not to read it. One who did could also foresee the draw if the coordinator's secret is shared or can be guessed. An empty secret is refused at announcement, but no other weak secret can be detected. An audit without a full record can't show that no profile was swapped. The audit checks the waves and chances in the draw's reply, and not those that the list repeats. The wait goes by the server's clock, and includes the time that the lock takes to save, so a very short one may leave no time for a record. Nothing checks what a reply's timing gives away, that a profile is truthful, or that one village wasn't entered under two codes. NOTES.md has the other limits that the owner has accepted.
+Profiles aren't encrypted on the server's disk, and its operator is trusted not to read it. One who did could also foresee the draw if the coordinator's secret is shared or can be guessed. An empty secret is refused at announcement, but no other weak secret can be detected. An audit without a full record can't show that no profile was swapped. The audit checks the whole list as it was sent to the auditor, and not a search's results or what anyone else is sent. The wait goes by the server's clock, and includes the time that the lock takes to save, so a very short one may leave no time for a record. Nothing checks what a reply's timing gives away, that a profile is truthful, or that one village wasn't entered under two codes. NOTES.md has the other limits that the owner has accepted.

@@ -52,6 +52,9 @@ Otherwise there's no draw, for the first of these reasons that applies:
 3. `no_schedule_kept`: no try kept any.
 4. `too_few_kept`.
 
+### The list
+Residents read a county's list of villages, so check that it gives each one the draw's `wave` and `chance_first`, and gives neither where there's no draw. Read the list before the draw. If the draw finished in between, read the list again.
+
 ## Methods 1 and 2
 Their plans have no `fallbacks` or `min_kept`, and their outcomes show no `tier` or `tries`. They make at most one try, in tier 0, and one kept schedule is enough.
 

@@ -213,22 +213,35 @@ def redo_draw(method, plan, county, profiles, seed):
     return outcome
 
 
+def start_of(village):
+    return {key: village[key] for key in ["wave", "chance_first"] if key in village}
+
+
 def get(url):
     with urlopen(url, timeout=60) as reply:
         return json.load(reply)
+
+
+def list_villages(county_url):
+    villages, cursor = [], ""
+    while cursor is not None:
+        page = get(f"{county_url}/villages?limit=1000&from={quote(cursor)}")
+        villages += page["items"]
+        cursor = page.get("next")
+    return villages
 
 
 def fetch(url):
     """Returns all that's public about a lottery."""
     published = {**get(url), "villages": {}, "draws": {}}
     for county in published["plan"]["counties"]:
-        code, villages, cursor = county["code"], [], ""
-        while cursor is not None:
-            page = get(f"{url}/counties/{code}/villages?limit=1000&from={quote(cursor)}")
-            villages += page["items"]
-            cursor = page.get("next")
-        published["villages"][code] = villages
-        published["draws"][code] = get(f"{url}/counties/{code}/draw")
+        code = county["code"]
+        county_url = f"{url}/counties/{code}"
+        villages = list_villages(county_url)
+        draw = get(f"{county_url}/draw")
+        if draw["status"] == "drawn" and not all(map(start_of, villages)):
+            villages = list_villages(county_url)  # The draw may have finished since the list was begun.
+        published["villages"][code], published["draws"][code] = villages, draw
     return published
 
 
@@ -269,6 +282,15 @@ def compare_with_record(published, record):
         print("The record is from after closing, so it can't show a swap that was made at closing.")
 
 
+def compare_list_with_draw(county, villages, draw):
+    listed = {village["code"]: start_of(village) for village in villages}
+    drawn = {village["code"]: start_of(village) for village in draw.get("villages", [])}
+    for code in listed | drawn:
+        shown, expected = listed.get(code, {}), drawn.get(code, {})
+        require(shown == expected and bool not in map(type, shown.values()),  # Python takes true for 1.
+                f"{county}: the list gives {code} {json.dumps(shown)}, but the draw gives {json.dumps(expected)}")
+
+
 def check(published):
     require("revealed" in published, "the lottery hasn't closed yet")
     revealed, plan, method = published["revealed"], published["plan"], method_of(published)
@@ -283,6 +305,8 @@ def check(published):
     listed = Counter(village["code"] for villages in published["villages"].values() for village in villages)
     for code, times in listed.items():
         require(times == 1, f"the village {code} is listed {times} times")
+    for county, villages in published["villages"].items():
+        compare_list_with_draw(county, villages, published["draws"][county])
 
     for county in plan["counties"]:
         code = county["code"]

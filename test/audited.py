@@ -39,6 +39,11 @@ def expect_noticed(published, path, change):
     for key in path[:-1]:
         holder = holder[key]
     holder[path[-1]] = change(holder[path[-1]])
+    if path[0] == "draws":  # A forger would make the list agree.
+        starts = {it["code"]: audit.start_of(it) for it in forged["draws"][path[1]].get("villages", [])}
+        for village in forged["villages"][path[1]]:
+            del village["wave"], village["chance_first"]
+            village.update(starts.get(village["code"], {}))
     try:
         audit.compare_with_record(forged, published)
         audit.check(forged)

@@ -33,15 +33,23 @@ def announced(stage, villages, **terms):
             "service_commitment": audit.hash_of("a"), "coordinator_commitment": audit.hash_of("b")}
 
 
+def with_draws(published, draws):
+    """Publishes these draws, and lists each village with the wave and chance that they give it."""
+    starts = {it["code"]: audit.start_of(it) for draw in draws.values() for it in draw.get("villages", [])}
+    villages = {county: [{**village, **starts.get(village["code"], {})} for village in listed]
+                for county, listed in published["villages"].items()}
+    return {**published, "villages": villages, "draws": draws}
+
+
 def closed(villages, method=1, **terms):
     """The same once it's closed, with the draws that these villages truly give by this method."""
     published, seed = announced("closed", villages, **terms), audit.hash_of("ab")
     published["revealed"] = {"service_secret": "a", "coordinator_secret": "b", "seed": seed}
-    published["draws"] = {}
+    draws = {}
     for county in published["plan"]["counties"]:
         profiles = {village["code"]: village["profile"] for village in villages[county["code"]]}
-        published["draws"][county["code"]] = audit.redo_draw(method, published["plan"], county, profiles, seed)
-    return published
+        draws[county["code"]] = audit.redo_draw(method, published["plan"], county, profiles, seed)
+    return with_draws(published, draws)
 
 
 def passes_audit(published, *records):
@@ -151,7 +159,7 @@ def test_a_draw_is_confirmed_only_from_the_first_try_that_keeps_enough():
     for shown, (used, tier, chosen) in itertools.product([4, 5], [(4, 0, 17), (5, 1, 15)]):
         draws = trios_and_pairs(used)["draws"]
         assert (draws["siaya"]["tier"], draws["siaya"]["chosen_schedule"]) == (tier, chosen)
-        assert passes_audit({**trios_and_pairs(shown), "draws": draws}) == (shown == used)
+        assert passes_audit(with_draws(trios_and_pairs(shown), draws)) == (shown == used)
 
 
 def test_a_wrong_tier_or_count_is_refused_and_so_is_a_missing_try():
