@@ -1,7 +1,9 @@
 // Tests of resetting a coordinator's password.
 import json
+import tasks
 import server/scenarios {
-  Reply, TestClient, anonymous, as_user, kill, run_command, start, stored_rows,
+  Reply, TestClient, anonymous, as_user, kill, power_loss, run_command, start, start_command,
+  stored_rows, wait,
 }
 import ./samples
 import ./scenes { Opened, announcement, filled_lottery, with_server }
@@ -78,5 +80,108 @@ test "a reset that can't be made says why, changes nothing and doesn't start" {
     expect coordinator.get("{siaya}/officers").status() == 200
     expect ann.get("{siaya}/officers").status() == 403
     expect enter("/join", "nobody", old_password).status() == 200
+  })
+}
+
+// Only :reset sets COORDINATOR_RESET to 1.
+table Start  | setting: Str {
+  reset      | "1"
+  ordinary   | ""
+  turned_off | "0"
+}
+
+table Phrase | text: Str {
+  first      | "a long phrase"
+  second     | "a newer long phrase"
+}
+
+type Coordinator = wanjiru | kamau
+type Starts = List<(Start, Coordinator, Phrase)> where it.size <= 4
+
+test "after any starts, a coordinator has just the last reset's password and later tokens" (
+  starts: Starts,
+) {
+  set_time_limit(5m)
+  with_server(() => {
+    start(["COORDINATOR_NAME=kamau"])
+    var passwords = Map.of(Coordinator.all, who => (who, Phrase.first))
+    var live = Coordinator.all.map(who => log_in(who.name, old_password))
+    var ended = List<TestClient>()
+    for (kind, named, given) in starts {
+      power_loss()
+      start_with(kind.setting, named.name, given.text)
+      if kind is :reset {
+        passwords[named] = given
+        ended += live.filter(client => client.name == named.name)
+        live.retain(client => client.name != named.name)
+      }
+
+      for who, right in passwords {
+        expect Phrase.all.filter(phrase => can_log_in(who.name, phrase.text)) == [right]
+        live.push(log_in(who.name, right.text))
+      }
+
+      expect live.all(client => is_signed_in(client))
+        and not ended.any(client => is_signed_in(client))
+    }
+  })
+}
+
+fn is_signed_in(coordinator: TestClient) -> Bool {
+  status = coordinator.get("/lotteries/none/counties/siaya/officers").status()
+  expect status is 404 | 401
+  status == 404
+}
+
+test "a reset takes just the passwords that joining does" {
+  name = "wanjirũ-k"
+  passwords: List<Text> = [
+    "7 chars",
+    "8 chars!",
+    "ũ".repeat(7),
+    "ũ".repeat(2_048),
+    "ũ".repeat(2_049),
+    "x".repeat(4_097),
+    "PassWord",
+    " ".repeat(9),
+    " a long phrase\n",
+    name,
+    "WANJIRũ-K",
+    "WANJIRŨ-K",
+    "wanjiru\u{303}-k",
+    "wanjiru-k",
+  ]
+  password = passwords[each(0..passwords.size)]
+  var can_join = false
+  with_server(() => can_join = enter("/join", name, password).status() == 200)
+
+  with_server(() => {
+    start_with("", name, old_password)
+    kill()
+    resetting = start_command("COORDINATOR_RESET=1 COORDINATOR_PASSWORD='{password}'")
+    expect resetting.wait_for_exit(5s) == if can_join { none } else { some(2) }
+    if can_join { expect can_log_in(name, password) }
+  })
+}
+
+test "whatever fails during a reset, the old token is never answered, even at the first moment" {
+  set_time_limit(5m)
+  with_server(() => {
+    thief = log_in("wanjiru", old_password)
+    kill()
+    simulate(() => {
+      _ = tasks.map_index(2, task => {
+        if task == 0 { return start_with("1", "wanjiru", new_password) }
+        for _ in 0..10 {
+          expect thief.post("/lotteries", announcement()).end is not :status(201)
+          wait(5ms)
+        }
+      })
+    })
+
+    power_loss()
+    start_with("", "wanjiru", old_password)
+    expect can_log_in("wanjiru", new_password) and not can_log_in("wanjiru", old_password)
+    expect not is_signed_in(thief) and anonymous().get("/lotteries").int_at("items.size") == 0
   })
 }
