@@ -16,6 +16,7 @@
 10. A village's `wave` and `chance_first` in the list are those of its county's published draw. Both are shown if it has one, and neither otherwise.
 11. Paging through a search gives each of its results once, in the order of their codes.
 12. The audit exits with 0 only if a full record, the draw and the list all agree.
+13. After a reset, that coordinator's earlier password and tokens never work again, unless the password is set again.
 
 ## Other rules
 - A plan can't be amended or canceled, and a coordinator's secret can't be used for two lotteries. A lottery whose secret is lost stays sealed.
@@ -34,6 +35,7 @@
 - A search matches only what the list shows, so names match from closing on, even while the draw is pending. Each page is answered as things stand then, so a search that's paged across closing has to start again to find earlier names.
 - Nobody approves profiles. So an officer can overfill a county, which then falls to a later tier or has no draw, or enter a village under two codes, which then counts twice.
 - Before the deadline, a coordinator can dismiss an officer, appoint themselves and replace a profile. The public sees only a new seal. A coordinator can't be removed.
+- Only the value `1` of `COORDINATOR_RESET` resets. With any other, even `true`, it's an ordinary start.
 - The server's operator is trusted not to read its disk.
 - Any coordinator may manage any lottery, but closing needs its secret.
 - Anyone can make an account, which has no rights until it's appointed. Its name can't look like an email address, since nothing here could confirm one. Accounts aren't deleted, and an officer who loses a password makes a new one.

@@ -55,6 +55,15 @@ curl -sG $lottery/counties/siaya/villages --data-urlencode 'q=village 3' |
 
 The wait is the plan's `audit_seconds`, from 1 to 2,592,000 (30 days), or 86,400 if it's left out. Once locked, a lottery shows `closes_from`, which is the time of its lock plus the wait. Until then, closing gets 409 `too_early`. A service that was down at the deadline locks the lottery when it starts, and still gives the whole wait. Downtime after the lock doesn't lengthen the wait.
 
+### A leaked or lost password
+An ordinary start adds the coordinator in `COORDINATOR_NAME` if that name is new. It never changes an account that exists, whatever `COORDINATOR_PASSWORD` says. To replace a coordinator's password, stop the service and start it like this:
+
+    COORDINATOR_RESET=1 COORDINATOR_NAME=wanjiru COORDINATOR_PASSWORD='a newer long phrase' tmp/main
+
+Before it answers any request, it sets that password, signs the coordinator out everywhere and says so in its log. They keep their rights and appointments, and nobody else is affected. If the name is missing or isn't a coordinator's, or the password is missing or would be refused at joining, it says why, changes no account and exits with 2.
+
+Leave `COORDINATOR_RESET=1` out of later starts, or each will sign them out again. A reset doesn't undo what was done with the old password, so look over each county's officers and villages. Restoring an earlier backup brings back the old password and tokens, so reset again after that.
+
 ### Fallbacks and tries
 The plan's own terms are tier 0, and up to three `fallbacks` are tiers 1 to 3. Each may give `limits` (all three), `nearby_meters` and `extra_places`, which adds 0 to 5,000 places to every wave. What it leaves out comes from tier 0, and not from the tier before. No two tiers may have the same terms. `min_kept` is the fewest kept schedules to draw from: 1 to `schedules`, or 1 if it's left out.
 
@@ -154,6 +163,7 @@ The proofs trust the server library's sign-in and storage. They don't cover rest
 - Paging through a search gives each result once, in order, with a `next` only if there are more, even in the largest county (slow/largest_search.py). A `q` that's too long gets 400.
 - A method 3 lottery that an earlier build drew can be searched, keeps its draw and passes the audit. Stored lotteries of every method list their waves and chances.
 - Whoever can sign up can be appointed.
+- A reset ends one coordinator's earlier password and tokens, and nobody else's, through restarts, crashes and disk faults. It takes just the passwords that joining does, and one that's refused changes no account.
 - The audit exits with 0 only with a full record, whenever the lottery locks or closes among its requests.
 - The audit names a village whose listed wave or chance is wrong, missing, or shown without a draw. It never calls an honest draw false for finishing during the check.
 - With a full record, the audit notices a changed plan, method, profile or draw, a wrong tier or count, a missing try, an unknown method, a seal that could stand for two profiles, and a village that's listed twice.

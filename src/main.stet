@@ -15,6 +15,7 @@ import ./lotteries
 import ./officers
 import ./privacy
 import ./profiles
+import ./reset { Reset }
 import ./results
 import ./state { coordinator_role, database }
 
@@ -55,13 +56,19 @@ fn main() {
 
   // Check the settings first, since opening the data may upgrade it, and that can't be undone.
   http_config.validate(host)
+  wanted_reset = Reset.from_settings()
   with saved_state.Store = database.open() {
-    members.add_admin_from_env(
-      "COORDINATOR_NAME",
-      "COORDINATOR_PASSWORD",
-      database,
-      coordinator_role,
-    )
+    if wanted_reset is some(wanted) {
+      wanted.apply()
+    } else {
+      members.add_admin_from_env(
+        "COORDINATOR_NAME",
+        "COORDINATOR_PASSWORD",
+        database,
+        coordinator_role,
+      )
+    }
+
     cores.each(config.core_count(port), _ => {
       http.serve(
         host,

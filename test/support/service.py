@@ -26,8 +26,8 @@ class Service:
     def __exit__(self, *_):
         self.kill()
 
-    def start(self):
-        settings = {**os.environ, "COORDINATOR_NAME": "wanjiru", "COORDINATOR_PASSWORD": PASSWORD}
+    def start(self, **more):
+        settings = {**os.environ, "COORDINATOR_NAME": "wanjiru", "COORDINATOR_PASSWORD": PASSWORD, **more}
         with open("service.log", "a") as log:
             self.process = subprocess.Popen([os.environ["PROGRAM"]], env=settings, stdout=subprocess.PIPE, stderr=log)
         assert self.process.stdout.readline(), open("service.log").read()
@@ -36,7 +36,7 @@ class Service:
         self.process.kill()
         self.process.wait()
 
-    def call(self, method, path, body=None, token=None):
+    def call(self, method, path, body=None, token=None, refusal=None):
         headers = {"content-type": "application/json"}
         if token:
             headers["authorization"] = f"Bearer {token}"
@@ -45,7 +45,7 @@ class Service:
         reply = connection.getresponse()
         text = reply.read()
         connection.close()
-        assert reply.status < 300, (method, path, reply.status, text)
+        assert reply.status == refusal if refusal else reply.status < 300, (method, path, reply.status, text)
         return text and json.loads(text)
 
     def fill_lottery(self, plan, profiles_by_county, seconds_open):
