@@ -88,6 +88,34 @@ test "a search finds part of a code or a name, and only A to Z match in either c
   })
 }
 
+fn variously_typed() -> List<Village> {
+  named([
+    ("a1", "Ng'iya"),
+    ("b1", "Nyang’oma Kogelo"),
+    ("c1", "Bar Olengo"),
+    ("d1", "M\u{169}thiga"),
+    ("e1", "Mu\u{303}thiga East"),
+    ("f1", "Muthiga"),
+  ])
+}
+
+test "a name is found however its apostrophes and accents are typed, and is shown as it was sent" {
+  with_server(() => {
+    Opened { siaya, .. } = closed(open_with(variously_typed(), [3, 3]))
+    for text in ["Ng'iya", "Ng’iya", "ng‘iya"] { expect codes_in(look_up(siaya, text)) == "a1" }
+    expect codes_in(look_up(siaya, "nyang'oma")) == "b1"
+    expect codes_in(look_up(siaya, "ng’")) == "a1 b1"
+    for text in ["ngiya", ".", "*"] { expect look_up(siaya, text).body == nothing_found }
+
+    for text in ["muthiga", "MŨTHIGA", "M\u{169}thiga", "Mu\u{303}thiga"] {
+      found = look_up(siaya, text)
+      expect codes_in(found) == "d1 e1 f1" and pages_of(siaya, text, 2) == ["d1 e1", "f1"]
+      expect found.text_at("items.0.profile.name") == "M\u{169}thiga"
+      expect found.text_at("items.1.profile.name") == "Mu\u{303}thiga East"
+    }
+  })
+}
+
 test "`limit` counts a search's results, and `next` is given only if there are more" {
   with_server(() => {
     Opened { siaya, .. } = closed(open_with(six_villages(), [3, 3]))
