@@ -33,6 +33,7 @@
 - A wave's size counts its households, and its capacity counts its villages.
 - Profiles are public after closing, with their coordinates. They don't name the officer.
 - A search matches only what the list shows, so names match from closing on, even while the draw is pending. Each page is answered as things stand then, so a search that's paged across closing has to start again to find earlier names.
+- A `q` that has only what a search ignores, such as a lone combining accent, matches every village.
 - Nobody approves profiles. So an officer can overfill a county, which then falls to a later tier or has no draw, or enter a village under two codes, which then counts twice.
 - Before the deadline, a coordinator can dismiss an officer, appoint themselves and replace a profile. The public sees only a new seal. A coordinator can't be removed.
 - Only the value `1` of `COORDINATOR_RESET` resets. With any other, even `true`, it's an ordinary start.

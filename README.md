@@ -74,7 +74,11 @@ The draw comes from the first try that keeps `min_kept` schedules, and shows its
 If no try keeps enough, the county gets no draw, for good. The reason is `too_few_villages`, `too_many_villages`, `no_schedule_kept` or `too_few_kept`. So ask for many schedules, announce fallbacks, and leave some spare capacity. With (waves − 1) × (villages in the largest group − 1) spare places, every group finds room in every schedule. The waves still have to balance.
 
 ### Looking a village up
-Given a `q`, a county's list of villages has only those whose code or name contains it. **Until closing, only codes match,** since a name is part of the sealed profile. The letters A to Z match in either case. Everything else has to match exactly, and there are no wildcards. An empty `q` is the same as none, and one of more than 200 bytes gets 400. Results are in the order of their codes, and `limit` counts results. Send the same `q` with each page.
+Given a `q`, a county's list of villages has only those whose code or name contains it. **Until closing, only codes match,** since a name is part of the sealed profile. An empty `q` is the same as none, and one of more than 200 bytes, as it's sent, gets 400. Results are in the order of their codes, and `limit` counts results. Send the same `q` with each page.
+
+A search ignores case and accents in Latin letters, however an accent is encoded, and treats ' ‘ and ’ as one character. Some other characters match their plain forms too, such as ŋ, ø, æ and dashes. There are no wildcards, and an apostrophe or a space can't be left out. Names are stored, sealed and shown as they were sent.
+
+In other alphabets, case is ignored. So are the accents of modern Greek and Cyrillic, though й doesn't match и, and the optional vowel marks of Arabic and Hebrew. Other marks have to match, in the same encoding, and nothing is transliterated.
 
 Once a county has a draw, each item of its list shows `wave` and `chance_first`, with or without `q`, and whatever the lottery's method.
 
@@ -124,7 +128,7 @@ It isn't proved that the draw is fair. The distance formula and the random numbe
 - A county's stored outcome is made as above. That it was made from the stored plan, method and seed, and all of the county's profiles, is checked each time one is saved.
 - The draw's reply shows the stored outcome, with each chance rounded to the nearest millionth. Only method 3 shows the tier and the tries.
 - Each village on a page of the list has the `wave` and `chance_first` that the draw's own reply gives it, and has neither if that's `pending` or `no_draw`. That each listed village is found in the draw is checked on every call.
-- A village matches a search if its code contains `q` or, after closing, its name does, and not otherwise. A to Z match in either case. That the pages list all of the county's matches, and no other village, is only tested.
+- A village matches a search if its code contains `q` or, after closing, its name does, and not otherwise. `q` and the name are first put in a plain form. That this ignores the right differences is only tested, and so is that the pages list all of the county's matches, and no other village.
 
 **Every route and job** (src/state.stet). Each of these is also checked on every save.
 - Only a coordinator announces, appoints, dismisses and closes.
@@ -160,6 +164,7 @@ The proofs trust the server library's sign-in and storage. They don't cover rest
 - A bad `min_kept` or fallback gets 400, as do two tiers with the same terms.
 - The largest county gets its draw from the eighth try, while the service answers (slow/largest.py).
 - Lotteries that earlier builds stored with method 1 or 2, at each stage, show the same plan, close and are drawn as they were, and pass the audit with the records taken then.
+- A search ignores the case and accents of every Latin letter, and which apostrophe is typed.
 - Paging through a search gives each result once, in order, with a `next` only if there are more, even in the largest county (slow/largest_search.py). A `q` that's too long gets 400.
 - A method 3 lottery that an earlier build drew can be searched, keeps its draw and passes the audit. Stored lotteries of every method list their waves and chances.
 - Whoever can sign up can be appointed.

@@ -1,6 +1,8 @@
 // The routes by which officers submit sealed profiles, and the public sees them.
 import error
 import json { Json }
+import text_search
+import unicode
 import server/http { Anyone, Request, Response, SignedIn }
 import server/verbs { Verbs }
 import ./access
@@ -38,11 +40,25 @@ fn view_of(code: Str, envelope: Envelope, opened: Contents?) -> VillageView {
 type SearchText = Text where it.size <= 200, "must be at most 200 bytes"
 data Search is http.Query { q: SearchText = "" }
 
+// Returns what a search compares, which has no case or accents, and one kind of apostrophe. By
+// itself, `text_search.fold` would keep the rarer capitals and combining accents. And `fold_full`
+// would turn the accent U+0345 into a letter.
+fn folded(text: Str) -> Text {
+  var usual = ""
+  for char in text.chars {
+    if Int(char) is not 0x345 | 0x1ab0..=0x1aff | 0x1dc0..=0x1dff | 0xfe20..=0xfe2f {
+      usual.push_char(char)
+    }
+  }
+
+  text_search.fold(unicode.fold_full(usual))
+}
+
 // This looks only at what's shown. If it looked at a sealed name, anyone could spell that name out
 // from which searches find the village.
 fn VillageView.matches(self, text: Str) -> Bool {
-  part = text.lower_ascii()
-  @code.contains(part) or (@profile is some(opened) and opened.name.lower_ascii().contains(part))
+  part = folded(text)
+  @code.contains(part) or (@profile is some(opened) and folded(opened.name).contains(part))
 }
 
 fn list(
@@ -99,9 +115,8 @@ fn search_result(state: State, key: VillageKey, envelope: Envelope, text: Str) -
   claim if state.lotteries.row(key.0) is some(lottery)
       and state.envelopes.row(key)?.inside() is some(stored) {
     (result is not none)
-      == (key.2.contains(text.lower_ascii())
-        or (lottery.seed.is_revealed()
-          and stored.profile.name.lower_ascii().contains(text.lower_ascii())))
+      == (key.2.contains(folded(text))
+        or (lottery.seed.is_revealed() and folded(stored.profile.name).contains(folded(text))))
   }
 
   claim if result is some(shown) and (shown.profile is not none or shown.salt is not none) {

@@ -63,7 +63,7 @@ fn codes_in(reply: Reply) -> Text {
 
 const nothing_found = `{"items":[]}`
 
-test "a search finds part of a code or a name, and only A to Z match in either case" {
+test "a search finds part of a code or a name, in either case, and has no wildcards" {
   with_server(() => {
     Opened { siaya, .. } = closed(open_with(six_villages(), [3, 3]))
     expect await_outcome(siaya).text_at("status") == "drawn"
@@ -76,6 +76,9 @@ test "a search finds part of a code or a name, and only A to Z match in either c
       ("ng'", "a1 b1"),
       ("C1", "c1"),
       ("mũ", "d1"),
+      ("mu", "d1"),
+      ("MŨ", "d1"),
+      ("ng’", "a1 b1"),
       (" kogelo", "b1"),
       ("kogelo ", "e1"),
       (" ", "b1 c1 e1 kogelo-2"),
@@ -83,7 +86,7 @@ test "a search finds part of a code or a name, and only A to Z match in either c
       expect codes_in(look_up(siaya, text)) == codes
     }
 
-    for text in ["mu", "MŨ", ".", "*", "a1ng", "%", "_", "ng’", "bar+olengo", "siaya", "\n"] {
+    for text in [".", "*", "a1ng", "%", "_", "bar+olengo", "siaya", "\n"] {
       expect look_up(siaya, text).body == nothing_found
     }
   })
@@ -144,6 +147,14 @@ test "every combining accent is ignored, in a name or in a search" {
       expect not finds(accented, "Mathiga")
     }
   }
+}
+
+test "other alphabets, and characters that look alike, match as README.md says" {
+  for (text, name) in [("ΑΘΗΝΑ", "Αθήνα"), ("ОРЕЛ", "Орёл"), ("محمد", "مُحَمَّد"), ("no-ae", "Ŋø–æ")] {
+    expect finds(text, name)
+  }
+
+  for (text, name) in [("и", "й"), ("कल", "काल"), ("a", "α")] { expect not finds(text, name) }
 }
 
 test "`limit` counts a search's results, and `next` is given only if there are more" {
