@@ -61,7 +61,8 @@ fn codes_in(reply: Reply) -> Text {
   List.filled_by(reply.int_at("items.size"), i => reply.text_at("items.{i}.code")).join(" ")
 }
 
-const nothing_found = `{"items":[]}`
+const nothing_found = `{"items":[],"names_searched":true}`
+const no_code_found = `{"items":[],"names_searched":false}`
 
 test "a search finds part of a code or a name, in either case, and has no wildcards" {
   with_server(() => {
@@ -193,7 +194,7 @@ test "before the deadline, a village is found by its code until it's withdrawn" 
     expect look_up(siaya, "b1").json_at("items") == "[{only_seal}]"
 
     expect ann.delete("{siaya}/villages/b1").status() == 204
-    expect look_up(siaya, "b1").body == nothing_found
+    expect look_up(siaya, "b1").body == no_code_found
   })
 }
 
@@ -202,11 +203,48 @@ test "until closing, a search matches no sealed name" {
     Opened { siaya, .. } = open_with(six_villages(), [3, 3])
     wait(each(0s, day, day * 2))
     expect codes_in(look_up(siaya, "kogelo")) == "kogelo-2"
-    expect look_up(siaya, "olengo").body == nothing_found
+    expect look_up(siaya, "olengo").body == no_code_found
 
     // Later names have an "a", which a `next` would give away.
     page = look_up(siaya, "a", "&limit=1")
     expect codes_in(page) == "a1" and not page.contains("next")
+  })
+}
+
+test "until closing, a search says that names weren't searched, even to their own officer" {
+  with_server(() => {
+    Opened { ann, siaya, .. } = open_with(variously_typed(), [3, 3])
+    wait(each(0s, day * 2))
+    client = [anonymous(), ann][each(0, 1)]
+    for text in ["iya", "Ng’iya", "zzz"] {
+      expect client.get("{siaya}/villages?q={text.percent_encode()}").body == no_code_found
+    }
+
+    by_code = client.get("{siaya}/villages?q=A1")
+    expect codes_in(by_code) == "a1" and by_code.json_at("names_searched") == "false"
+  })
+}
+
+test "each page of a search has `names_searched`, and no other reply does" {
+  is_closed = each(false, true)
+  with_server(() => {
+    opened = open_with(variously_typed(), [3, 3])
+    Opened { coordinator, siaya, .. } = if is_closed { closed(opened) } else { opened }
+    for text in ["1", "\u{303}"] {
+      first = look_up(siaya, text, "&limit=4")
+      second = look_up(siaya, text, "&from={first.text_at("next")}")
+      expect codes_in(second) == "e1 f1"
+      for page in [first, second] { expect page.json_at("names_searched") == "{is_closed}" }
+    }
+
+    for query in ["", "?q="] {
+      whole = anonymous().get("{siaya}/villages{query}")
+      expect whole.int_at("items.size") == 6 and not whole.contains("names_searched")
+    }
+
+    for path in [copy "/lotteries", "{siaya}/officers"] {
+      expect not coordinator.get("{path}?q=a").contains("names_searched")
+    }
   })
 }
 
@@ -299,6 +337,7 @@ test "while the draw is pending, names match but no wave or chance is shown" {
     early = look_up(siaya, "olengo")
     expect anonymous().get("{siaya}/draw").text_at("status") == "pending"
     expect codes_in(early) == "c1 kogelo-2" and not shows_a_start(early)
+    expect early.json_at("names_searched") == "true"
 
     drawn = starts_in(await_outcome(siaya), "villages")
     expect starts_in(look_up(siaya, "olengo"), "items") == [drawn[2], drawn[5]]

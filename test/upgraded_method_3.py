@@ -44,4 +44,5 @@ with Service(officer_name="bo") as service:
         ("C1", "c1"),
     ]:
         found = service.call("GET", f"{path}/counties/siaya/villages?q={quote(text)}")
-        assert found == {"items": [listed[code] for code in codes.split()]}, (text, found)
+        searched = {"names_searched": True} if text else {}
+        assert found == {"items": [listed[code] for code in codes.split()], **searched}, (text, found)
