@@ -7,7 +7,7 @@ import server/http { Anyone, Request, Response, SignedIn }
 import server/verbs { Verbs }
 import ./access
 import ./envelope { Contents, Envelope, VillageKey }
-import ./paging { Listing, PageWanted }
+import ./paging { PageWanted }
 import ./plan { Code }
 import ./results { Chance, OutcomeView }
 import ./seed { Hash, new_secret }
@@ -61,6 +61,8 @@ fn VillageView.matches(self, text: Str) -> Bool {
   @code.contains(part) or (@profile is some(opened) and folded(opened.name).contains(part))
 }
 
+pub data VillagePage is Json { items: List<VillageView>, next: Text?, names_searched: Bool? }
+
 fn list(
   _: Anyone,
   request: Request,
@@ -68,7 +70,7 @@ fn list(
   county: Str,
   search: Search,
   wanted: PageWanted,
-) -> Listing<VillageView> {
+) -> VillagePage {
   database.read(request, state => page_in(state, id, county, search.q, wanted))
 }
 
@@ -80,13 +82,7 @@ spec fn VillageView.agrees_with(self, outcome: OutcomeView) -> Bool {
   }
 }
 
-pub fn page_in(
-  state: State,
-  id: Str,
-  county: Str,
-  text: Str,
-  wanted: PageWanted,
-) -> Listing<VillageView> {
+pub fn page_in(state: State, id: Str, county: Str, text: Str, wanted: PageWanted) -> VillagePage {
   // Until the reveal, the list has only codes and seals.
   claim if succeeds
       and state.lotteries.row(id) is some(lottery)
@@ -100,13 +96,22 @@ pub fn page_in(
     }
   }
 
+  // Just a search's pages say whether names were searched, which they are from the reveal on.
+  claim if succeeds and state.lotteries.row(id) is some(lottery) {
+    if text.is_empty() {
+      result.names_searched is none
+    } else {
+      result.names_searched == lottery.seed.is_revealed()
+    }
+  }
+
   _ = error.found(state.lottery_with_county(id, county))
   rows = state.envelopes.all().under((id, county))
   page = rows.page<VillageView>(wanted.from, wanted.limit, ((_, _, code), envelope) => {
     search_result(state, (id, county, code), envelope, text)
   })
 
-  Listing { items: page.items, next: page.next }
+  VillagePage { items: page.items, next: page.next, names_searched: none }
 }
 
 // Returns a village's item in the list, or none if the search leaves it out.
