@@ -1,7 +1,7 @@
 # Notes
 
 ## Open questions for the owner
-- Should officers be able to search by name before closing? The ticket has `q` match names, but a name is part of the sealed profile, and anyone could spell it out from which searches find the village. That would break rule 5, so until closing `q` matches only codes, for every caller. To go further, names would have to be public from submission, or the list would have to know who's asking, and even then could match only that officer's own names.
+None.
 
 ## Rules that always hold
 1. In a county that has a draw, every village lands in exactly one wave.
@@ -17,6 +17,7 @@
 11. Paging through a search gives each of its results once, in the order of their codes.
 12. The audit exits with 0 only if a full record, the draw and the list all agree.
 13. After a reset, that coordinator's earlier password and tokens never work again, unless the password is set again.
+14. Until closing, no search gives away anything of a name. Only codes match, for every caller.
 
 ## Other rules
 - A plan can't be amended or canceled, and a coordinator's secret can't be used for two lotteries. A lottery whose secret is lost stays sealed.

@@ -74,7 +74,7 @@ The draw comes from the first try that keeps `min_kept` schedules, and shows its
 If no try keeps enough, the county gets no draw, for good. The reason is `too_few_villages`, `too_many_villages`, `no_schedule_kept` or `too_few_kept`. So ask for many schedules, announce fallbacks, and leave some spare capacity. With (waves − 1) × (villages in the largest group − 1) spare places, every group finds room in every schedule. The waves still have to balance.
 
 ### Looking a village up
-Given a `q`, a county's list of villages has only those whose code or name contains it. **Until closing, only codes match,** since a name is part of the sealed profile. An empty `q` is the same as none, and one of more than 200 bytes, as it's sent, gets 400. Results are in the order of their codes, and `limit` counts results. Send the same `q` with each page.
+Given a `q`, a county's list of villages has only those whose code or name contains it. **Until closing, only codes match,** for every caller, since a name is part of the sealed profile. Each page of a search says so by `names_searched`, which is false until closing and true from then on. An empty `q` is the same as none, and one of more than 200 bytes, as it's sent, gets 400. Results are in the order of their codes, and `limit` counts results. Send the same `q` with each page.
 
 A search ignores case and accents in Latin letters, however an accent is encoded, and treats ' ‘ and ’ as one character. Some other characters match their plain forms too, such as ŋ, ø, æ and dashes. There are no wildcards, and an apostrophe or a space can't be left out. Names are stored, sealed and shown as they were sent.
 
@@ -128,6 +128,7 @@ It isn't proved that the draw is fair. The distance formula and the random numbe
 - A county's stored outcome is made as above. That it was made from the stored plan, method and seed, and all of the county's profiles, is checked each time one is saved.
 - The draw's reply shows the stored outcome, with each chance rounded to the nearest millionth. Only method 3 shows the tier and the tries.
 - Each village on a page of the list has the `wave` and `chance_first` that the draw's own reply gives it, and has neither if that's `pending` or `no_draw`. That each listed village is found in the draw is checked on every call.
+- A page has `names_searched` just if `q` isn't empty, and it's true just if the lottery has closed.
 - A village matches a search if its code contains `q` or, after closing, its name does, and not otherwise. `q` and the name are first put in a plain form. That this ignores the right differences is only tested, and so is that the pages list all of the county's matches, and no other village.
 
 **Every route and job** (src/state.stet). Each of these is also checked on every save.
@@ -176,4 +177,4 @@ The proofs trust the server library's sign-in and storage. They don't cover rest
 - Generated requests break no rule and get no 500, in lotteries that are open, ready to close and closed.
 
 ### Not covered
-Profiles aren't encrypted on the server's disk, and its operator is trusted not to read it. One who did could also foresee the draw if the coordinator's secret is shared or can be guessed. An empty secret is refused at announcement, but no other weak secret can be detected. An audit without a full record can't show that no profile was swapped. The audit checks the whole list as it was sent to the auditor, and not a search's results or what anyone else is sent. The wait goes by the server's clock, and includes the time that the lock takes to save, so a very short one may leave no time for a record. Nothing checks what a reply's timing gives away, that a profile is truthful, or that one village wasn't entered under two codes. NOTES.md has the other limits that the owner has accepted.
+Profiles aren't encrypted on the server's disk, and its operator is trusted not to read it. One who did could also foresee the draw if the coordinator's secret is shared or can be guessed. An empty secret is refused at announcement, but no other weak secret can be detected. An audit without a full record can't show that no profile was swapped. A full record takes the service's word for the stage. The audit checks the whole list as it was sent to the auditor, and not a search's results or what anyone else is sent. The wait goes by the server's clock, and includes the time that the lock takes to save, so a very short one may leave no time for a record. Nothing checks what a reply's timing gives away, that a profile is truthful, or that one village wasn't entered under two codes. NOTES.md has the other limits that the owner has accepted.

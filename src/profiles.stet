@@ -105,13 +105,14 @@ pub fn page_in(state: State, id: Str, county: Str, text: Str, wanted: PageWanted
     }
   }
 
-  _ = error.found(state.lottery_with_county(id, county))
+  is_closed = error.found(state.lottery_with_county(id, county)).seed.is_revealed()
   rows = state.envelopes.all().under((id, county))
   page = rows.page<VillageView>(wanted.from, wanted.limit, ((_, _, code), envelope) => {
     search_result(state, (id, county, code), envelope, text)
   })
 
-  VillagePage { items: page.items, next: page.next, names_searched: none }
+  names_searched = if text.is_empty() { none } else { some(is_closed) }
+  VillagePage { items: page.items, next: page.next, names_searched }
 }
 
 // Returns a village's item in the list, or none if the search leaves it out.
