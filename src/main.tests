@@ -8,14 +8,14 @@ import server/scenarios {
   set_disk_fault, start, wait,
 }
 import ./draw { Inputs }
-import ./samples { example_plan, sample_plan, village_at }
+import ./samples { example_plan, plan_due, sample_plan, village_at }
 import ./scenes {
-  Opened, announce, announcement, await_lock, await_outcome, close, closes_from, filled_lottery,
-  log_in_coordinator, new_officer, open_lottery, siaya_villages, sign_up, submit, wait_for_auditors,
-  wait_until, with_old_lottery, with_server,
+  Opened, announce, announcement, await_lock, await_outcome, close, closes_from, enter,
+  filled_lottery, log_in_coordinator, new_officer, open_lottery, siaya_villages, sign_up, submit,
+  wait_for_auditors, wait_until, with_old_lottery, with_server,
 }
 import ./seed { hash_of }
-import ./plan { Plan }
+import ./plan { Fallback, Plan }
 
 with scenarios
 
@@ -103,34 +103,32 @@ test "the wait is a whole number of seconds up to 30 days, and a day if it's lef
   })
 }
 
-// Announces 20 schedules, 1,000 meters and limits of 10/5/5. `fields` goes first in the plan, and
-// the secret is a plus followed by `fields`.
-fn announce_with(coordinator: TestClient, fields: Str) -> Reply {
-  plan = Plan { ..example_plan(), min_kept: none, fallbacks: none }
-  body =
-    json.object().put("plan", plan).put("coordinator_commitment", hash_of("+{fields}")).finish()
+// Announces a plan of 20 schedules that has no `min_kept` or `fallbacks` but those in `fields`.
+// They're JSON, so they can be what no Plan could hold.
+fn announce_fields(coordinator: TestClient, fields: Str) -> Reply {
+  body = announcement("+{fields}", Plan { ..example_plan(), min_kept: none, fallbacks: none })
   coordinator.post("/lotteries", body.replace(`"title"`, "{fields}\"title\""))
 }
 
 test "`min_kept` is a whole number up to the plan's schedules, and 1 if it's left out" {
   with_server(() => {
     coordinator = log_in_coordinator()
-    expect announce_with(coordinator, "").int_at("plan.min_kept") == 1
-    expect announce_with(coordinator, `"min_kept":20,`).int_at("plan.min_kept") == 20
+    expect announce_fields(coordinator, "").int_at("plan.min_kept") == 1
+    expect announce_fields(coordinator, `"min_kept":20,`).int_at("plan.min_kept") == 20
     for wrong in ["0", "21", "-1", "1.5", "null"] {
-      expect announce_with(coordinator, "\"min_kept\":{wrong},").status() == 400
+      expect announce_fields(coordinator, "\"min_kept\":{wrong},").status() == 400
     }
   })
 }
 
 fn announce_fallbacks(coordinator: TestClient, fallbacks: Str) -> Reply {
-  announce_with(coordinator, "\"fallbacks\":{fallbacks},")
+  announce_fields(coordinator, "\"fallbacks\":{fallbacks},")
 }
 
 test "a plan shows its fallbacks, each filled in from tier 0" {
   with_server(() => {
     coordinator = log_in_coordinator()
-    plain = announce_with(coordinator, "")
+    plain = announce_fields(coordinator, "")
     expect plain.json_at("plan.fallbacks") == "[]" and plain.int_at("method") == 3
 
     given = `[{"extra_places":1},{"nearby_meters":2000},{"extra_places":5000,"limits":TIGHT}]`
@@ -233,19 +231,22 @@ test "a coordinator appoints and dismisses a county's officers" {
   })
 }
 
-fn join_as(name: Str) -> Reply {
-  anonymous()
-    .post("/join", json.object().put("name", name).put("password", "a long phrase").finish())
+test "a name and a password can be sent as a form" {
+  with_server(() => {
+    for path in ["/join", "/login"] {
+      entered = anonymous().post(path, "name=ann&password=a+long+phrase", :form)
+      expect as_user("ann").with_login(entered).post("/logout", "").status() == 204
+    }
+
+    expect anonymous().post("/login", "name=bo&password=a+long+phrase", :form).status() == 401
+  })
 }
 
 test "an email address is refused as a name, since its account could never be appointed" {
   with_server(() => {
-    expect join_as("otieno@example.org").status() == 400
-    expect anonymous()
-        .post("/login", "name=otieno@example.org&password=a+long+phrase", :form)
-        .status()
-      == 401
-    expect join_as("otieno").status() == 200
+    expect enter("/join", "otieno@example.org").status() == 400
+    expect enter("/login", "otieno@example.org").status() == 401
+    expect enter("/join", "otieno").status() == 200
   })
 }
 
@@ -255,7 +256,7 @@ test "whoever can sign up can be appointed and dismissed by that name" {
     roster = "{announce(coordinator)}/counties/siaya/officers"
     for mark in " !\"#$%&'()*+,-./0:;<=>?@A[\\]^_`\{|\}~ũ＠".chars {
       for name in ["{mark}", "{mark}b", "c{mark}", "d{mark}e", "f{mark}example.org"] {
-        status = join_as(name).status()
+        status = enter("/join", name).status()
         if status == 400 {
           expect mark is '/' | '@' or name != name.trim() or name == "."
           continue
@@ -397,16 +398,15 @@ test "closing publishes each county's waves and chances, or why it has no draw" 
 test "each county shows its own tier and tries, with every count" {
   with_server(() => {
     coordinator = log_in_coordinator()
-    fields = `"fallbacks":[{"nearby_meters":500},{"nearby_meters":0}],`
-    announced = announce_with(coordinator, fields)
-    lottery = "/lotteries/{announced.text_at("id")}"
+    fallbacks = [Fallback { nearby_meters: 500 }, Fallback { nearby_meters: 0 }]
+    lottery = announce(coordinator, plan: Plan { ..example_plan(), min_kept: none, fallbacks })
     (siaya, busia) = ("{lottery}/counties/siaya", "{lottery}/counties/busia")
     (ann, bo) = (new_officer(coordinator, siaya, "ann"), new_officer(coordinator, busia, "bo"))
     for step in [0, 4, 12, 16] { expect submit(ann, siaya, village_at(step)).status() == 201 }
     for step in [100, 200] { expect submit(bo, busia, village_at(step)).status() == 201 }
     wait(day)
     wait_for_auditors(lottery)
-    expect close(coordinator, lottery, "+{fields}").status() == 200
+    expect close(coordinator, lottery).status() == 200
 
     (late, early) = (await_outcome(siaya), await_outcome(busia))
     expect (early.int_at("tier"), early.int_at("tries.size")) == (0, 1)
@@ -551,8 +551,7 @@ test "a lottery is locked even if the server was down at its deadline" {
 fn noon() -> Moment { sample_plan().deadline - 21h }
 
 fn announce_an_hours_wait(coordinator: TestClient) -> Text {
-  body = announcement(deadline: noon()).replace(`"audit_seconds":5`, `"audit_seconds":3600`)
-  "/lotteries/{coordinator.post("/lotteries", body).text_at("id")}"
+  announce(coordinator, plan: Plan { ..plan_due(noon()), audit_seconds: 3_600 })
 }
 
 test "closing is too early until `closes_from`, whatever the secret" {
@@ -672,13 +671,13 @@ test "whatever fails during closing, the draw is the one that the announced seed
 // A "customer" is an open lottery and its officers. A finished one shows the tests how to close.
 fn set_up_customer(name: Str) -> Customer {
   coordinator = log_in_coordinator()
-  siaya = "{announce(coordinator, name, Clock.now() + day * 1_000)}/counties/siaya"
+  siaya = "{announce(coordinator, name, plan_due(Clock.now() + day * 1_000))}/counties/siaya"
   officer = new_officer(coordinator, siaya, name)
   spare = new_officer(coordinator, siaya, "{name}spare")
   expect submit(officer, siaya, village_at(0)).status() == 201
   expect officer.get("{siaya}/villages/v0").status() == 200
 
-  finished = announce(coordinator, "{name}'s earlier one", Clock.now() + 2s)
+  finished = announce(coordinator, "{name}'s earlier one", plan_due(Clock.now() + 2s))
   wait_for_auditors(finished)
   expect close(coordinator, finished, "{name}'s earlier one").status() == 200
 
@@ -710,7 +709,7 @@ fn set_up_every_stage(name: Str) -> Customer {
   Customer { people, staff, .. } = set_up_customer(name)
   (officer, coordinator) = (people[0], staff[0])
   lottery_paths = ["{name}'s closed one", "{name}'s ready one"].map(phrase => {
-    lottery = announce(coordinator, phrase, Clock.now() + 2s)
+    lottery = announce(coordinator, phrase, plan_due(Clock.now() + 2s))
     siaya = "{lottery}/counties/siaya"
     expect coordinator.put("{siaya}/officers/{name}", "").status() == 204
     for step in [0, 50] {

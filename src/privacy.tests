@@ -5,7 +5,7 @@
 import json
 import server/scenarios { Reply, TestClient, anonymous, day, served_routes, wait }
 import ./main as service
-import ./samples { sample_plan, village_at }
+import ./samples { plan_due, sample_plan, village_at }
 import ./scenes {
   announce, announcement, await_outcome, close, log_in_coordinator, new_officer, sign_up, submit,
   wait_for_auditors,
@@ -172,7 +172,7 @@ fn play(secrets: Secrets, situation: Situation, reverses_writes: Bool) -> List<T
         wait_for_auditors(lottery)
       }
       :another_lottery_has_closed => {
-        other = announce(coordinator, "tails", sample_plan().deadline - 12h)
+        other = announce(coordinator, "tails", plan_due(sample_plan().deadline - 12h))
         wait(12h)
         wait_for_auditors(other)
         seen.record("the other's closing", close(coordinator, other, "tails"))

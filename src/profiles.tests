@@ -4,9 +4,7 @@ import unicode
 import server/scenarios { Reply, anonymous, day, set_disk_fault, wait }
 import ./plan { Capacities, County, Plan }
 import ./samples { example_plan, village_at }
-import ./scenes {
-  Opened, await_outcome, close, log_in_coordinator, new_officer, wait_for_auditors, with_server,
-}
+import ./scenes { Opened, await_outcome, close, open_lottery, wait_for_auditors, with_server }
 import ./seed { hash_of }
 import ./village { Village }
 
@@ -31,25 +29,18 @@ fn six_villages() -> List<Village> {
   ])
 }
 
-fn plan_with(capacities: Capacities) -> Plan {
-  Plan { ..example_plan(), counties: [County { code: "siaya", capacities }] }
-}
-
-fn open_with(villages: [Village], capacities: Capacities) -> Opened {
-  coordinator = log_in_coordinator()
-  body =
-    json.object().put("plan", plan_with(capacities)).put("coordinator_commitment", hash_of("b"))
-  lottery = "/lotteries/{coordinator.post("/lotteries", body.finish()).text_at("id")}"
-  siaya = "{lottery}/counties/siaya"
-  ann = new_officer(coordinator, siaya, "ann")
-  for village in villages { expect scenes.submit(ann, siaya, village).status() == 201 }
-  Opened { coordinator, ann, lottery, siaya }
+// Opens a lottery whose only county is Siaya.
+fn open_siaya(villages: [Village], capacities: Capacities = [3, 3]) -> Opened {
+  open_lottery(villages, Plan {
+    ..example_plan(),
+    counties: [County { code: "siaya", capacities }],
+  })
 }
 
 fn closed(take opened: Opened) -> Opened {
   wait(day)
   wait_for_auditors(opened.lottery)
-  expect close(opened.coordinator, opened.lottery, "b").status() == 200
+  expect close(opened.coordinator, opened.lottery).status() == 200
   opened
 }
 
@@ -66,7 +57,7 @@ const no_code_found = `{"items":[],"names_searched":false}`
 
 test "a search finds part of a code or a name, in either case, and has no wildcards" {
   with_server(() => {
-    Opened { siaya, .. } = closed(open_with(six_villages(), [3, 3]))
+    Opened { siaya, .. } = closed(open_siaya(six_villages()))
     expect await_outcome(siaya).text_at("status") == "drawn"
     expect look_up(siaya, "").body == anonymous().get("{siaya}/villages").body
     for (text, codes) in [
@@ -106,7 +97,7 @@ fn variously_typed() -> List<Village> {
 
 test "a name is found however its apostrophes and accents are typed, and is shown as it was sent" {
   with_server(() => {
-    Opened { siaya, .. } = closed(open_with(variously_typed(), [3, 3]))
+    Opened { siaya, .. } = closed(open_siaya(variously_typed()))
     for text in ["Ng'iya", "Ng’iya", "ng‘iya"] { expect codes_in(look_up(siaya, text)) == "a1" }
     expect codes_in(look_up(siaya, "nyang'oma")) == "b1"
     expect codes_in(look_up(siaya, "ng’")) == "a1 b1"
@@ -160,7 +151,7 @@ test "other alphabets, and characters that look alike, match as README.md says" 
 
 test "`limit` counts a search's results, and `next` is given only if there are more" {
   with_server(() => {
-    Opened { siaya, .. } = closed(open_with(six_villages(), [3, 3]))
+    Opened { siaya, .. } = closed(open_siaya(six_villages()))
     first = look_up(siaya, "kogelo", "&limit=2")
     expect codes_in(first) == "b1 e1"
     second = look_up(siaya, "kogelo", "&limit=2&from={first.text_at("next")}")
@@ -173,7 +164,7 @@ test "`limit` counts a search's results, and `next` is given only if there are m
 
 test "a search has at most 200 bytes and a county of the plan, and other lists ignore it" {
   with_server(() => {
-    Opened { coordinator, lottery, siaya, .. } = closed(open_with(six_villages(), [3, 3]))
+    Opened { coordinator, lottery, siaya, .. } = closed(open_siaya(six_villages()))
     for (letter, most) in [("x", 200), ("ũ", 100)] {
       expect look_up(siaya, letter.repeat(most)).body == nothing_found
       expect look_up(siaya, letter.repeat(most + 1)).status() == 400
@@ -188,7 +179,7 @@ test "a search has at most 200 bytes and a county of the plan, and other lists i
 
 test "before the deadline, a village is found by its code until it's withdrawn" {
   with_server(() => {
-    Opened { ann, siaya, .. } = open_with(six_villages(), [3, 3])
+    Opened { ann, siaya, .. } = open_siaya(six_villages())
     seal = ann.get("{siaya}/villages/b1").text_at("seal")
     only_seal = json.object().put("code", "b1").put("seal", seal).finish()
     expect look_up(siaya, "b1").json_at("items") == "[{only_seal}]"
@@ -200,7 +191,7 @@ test "before the deadline, a village is found by its code until it's withdrawn" 
 
 test "until closing, a search matches no sealed name" {
   with_server(() => {
-    Opened { siaya, .. } = open_with(six_villages(), [3, 3])
+    Opened { siaya, .. } = open_siaya(six_villages())
     wait(each(0s, day, day * 2))
     expect codes_in(look_up(siaya, "kogelo")) == "kogelo-2"
     expect look_up(siaya, "olengo").body == no_code_found
@@ -213,7 +204,7 @@ test "until closing, a search matches no sealed name" {
 
 test "until closing, a search says that names weren't searched, even to their own officer" {
   with_server(() => {
-    Opened { ann, siaya, .. } = open_with(variously_typed(), [3, 3])
+    Opened { ann, siaya, .. } = open_siaya(variously_typed())
     wait(each(0s, day * 2))
     client = [anonymous(), ann][each(0, 1)]
     for text in ["iya", "Ng’iya", "zzz"] {
@@ -228,7 +219,7 @@ test "until closing, a search says that names weren't searched, even to their ow
 test "each page of a search has `names_searched`, and no other reply does" {
   is_closed = each(false, true)
   with_server(() => {
-    opened = open_with(variously_typed(), [3, 3])
+    opened = open_siaya(variously_typed())
     Opened { coordinator, siaya, .. } = if is_closed { closed(opened) } else { opened }
     for text in ["1", "\u{303}"] {
       first = look_up(siaya, text, "&limit=4")
@@ -250,7 +241,7 @@ test "each page of a search has `names_searched`, and no other reply does" {
 
 test "a search goes on from its cursor, though villages come and go between pages" {
   with_server(() => {
-    Opened { ann, siaya, .. } = open_with(six_villages(), [3, 3])
+    Opened { ann, siaya, .. } = open_siaya(six_villages())
     first = look_up(siaya, "1", "&limit=2")
     expect codes_in(first) == "a1 b1"
 
@@ -287,7 +278,7 @@ test "paging gives each result once, in order, whichever villages match" {
   }
 
   with_server(() => {
-    Opened { siaya, .. } = closed(open_with(named(entries), [3, 3]))
+    Opened { siaya, .. } = closed(open_siaya(named(entries)))
     for set, found in members {
       in_order = found.sorted()
       for limit in 1..=6 {
@@ -310,7 +301,7 @@ fn shows_a_start(reply: Reply) -> Bool { reply.contains("wave") or reply.contain
 test "the list shows each village's wave and chance as the draw does, with or without a search" {
   entries = ["b", "a10", "a", "a2", "a-1", "0"].map(code => (copy code, copy "Akala"))
   with_server(() => {
-    Opened { ann, siaya, .. } = closed(open_with(named(entries), [2, 2, 2]))
+    Opened { ann, siaya, .. } = closed(open_siaya(named(entries), [2, 2, 2]))
     drawn = starts_in(await_outcome(siaya), "villages")
     expect starts_in(anonymous().get("{siaya}/villages"), "items") == drawn
     expect starts_in(look_up(siaya, "1"), "items") == drawn[2..4]
@@ -322,7 +313,7 @@ test "the list shows each village's wave and chance as the draw does, with or wi
 
 test "a county with no draw can be searched by name, and shows no wave or chance" {
   with_server(() => {
-    Opened { siaya, .. } = closed(open_with(six_villages(), [2, 2]))
+    Opened { siaya, .. } = closed(open_siaya(six_villages(), [2, 2]))
     expect await_outcome(siaya).text_at("reason") == "too_many_villages"
     found = look_up(siaya, "olengo")
     expect codes_in(found) == "c1 kogelo-2" and not shows_a_start(found)
@@ -331,7 +322,7 @@ test "a county with no draw can be searched by name, and shows no wave or chance
 
 test "while the draw is pending, names match but no wave or chance is shown" {
   with_server(() => {
-    opened = open_with(six_villages(), [3, 3])
+    opened = open_siaya(six_villages())
     set_disk_fault(:slow(1s))
     Opened { siaya, .. } = closed(opened)
     early = look_up(siaya, "olengo")

@@ -1,34 +1,25 @@
 // Tests of resetting a coordinator's password.
-import json
 import tasks
 import server/scenarios {
   Reply, TestClient, anonymous, as_user, kill, power_loss, run_command, start, start_command,
   stored_rows, wait,
 }
 import ./samples
-import ./scenes { Opened, announcement, filled_lottery, with_server }
+import ./scenes { Opened, announcement, enter, filled_lottery, log_in, with_server }
 
 with scenarios
 
-const old_password = "a long phrase"
+const old_password = scenes.usual_password
 const new_password = "a newer long phrase"
 
 fn start_with(reset: Str, name: Str, password: Str) {
   start(["COORDINATOR_RESET={reset}", "COORDINATOR_NAME={name}", "COORDINATOR_PASSWORD={password}"])
 }
 
-fn enter(path: Str, name: Str, password: Str) -> Reply {
-  anonymous().post(path, json.object().put("name", name).put("password", password).finish())
-}
-
 fn can_log_in(name: Str, password: Str) -> Bool {
   status = enter("/login", name, password).status()
   expect status is 200 | 401
   status == 200
-}
-
-fn log_in(name: Str, password: Str) -> TestClient {
-  as_user(name).with_login(enter("/login", name, password))
 }
 
 test "a reset replaces one coordinator's password and tokens, and nothing else" {

@@ -23,6 +23,8 @@ pub fn sample_plan() -> Plan {
   }
 }
 
+pub fn plan_due(deadline: Moment) -> Plan { Plan { ..sample_plan(), deadline } }
+
 // The plan of the worked examples.
 pub fn example_plan() -> Plan {
   Plan {

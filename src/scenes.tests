@@ -10,25 +10,36 @@ import ./samples { sample_plan, village_at }
 import ./seed { hash_of }
 import ./village { Village }
 
+pub const usual_password = "a long phrase"
 pub const settings = ["COORDINATOR_NAME=wanjiru", "COORDINATOR_PASSWORD=a long phrase"]
 
 pub fn with_server(scene: fn()) { scenarios.run(main.main, settings: settings, scene) }
 
-fn enter(path: Str, name: Str) -> TestClient {
-  as_user(name).with_login(anonymous().post(path, "name={name}&password=a+long+phrase", :form))
+// `path` is /join or /login.
+pub fn enter(path: Str, name: Str, password: Str = usual_password) -> Reply {
+  anonymous().post(path, json.object().put("name", name).put("password", password).finish())
 }
 
-pub fn sign_up(name: Str) -> TestClient { enter("/join", name) }
-pub fn log_in_coordinator() -> TestClient { enter("/login", "wanjiru") }
+pub fn sign_up(name: Str) -> TestClient { as_user(name).with_login(enter("/join", name)) }
 
-pub fn announcement(phrase: Str = "heads", deadline: Moment? = none) -> Text {
-  plan = Plan { ..sample_plan(), deadline: deadline else sample_plan().deadline }
+pub fn log_in(name: Str, password: Str = usual_password) -> TestClient {
+  as_user(name).with_login(enter("/login", name, password))
+}
+
+pub fn log_in_coordinator() -> TestClient { log_in("wanjiru") }
+
+// Returns a request's body. `phrase` is the coordinator's secret.
+pub fn announcement(phrase: Str = "heads", plan: Plan = sample_plan()) -> Text {
   json.object().put("plan", plan).put("coordinator_commitment", hash_of(phrase)).finish()
 }
 
 // Returns the new lottery's path.
-pub fn announce(coordinator: TestClient, phrase: Str = "heads", deadline: Moment? = none) -> Text {
-  "/lotteries/{coordinator.post("/lotteries", announcement(phrase, deadline)).text_at("id")}"
+pub fn announce(
+  coordinator: TestClient,
+  phrase: Str = "heads",
+  plan: Plan = sample_plan(),
+) -> Text {
+  "/lotteries/{coordinator.post("/lotteries", announcement(phrase, plan)).text_at("id")}"
 }
 
 pub fn closes_from(lottery: Str) -> Moment {
@@ -64,11 +75,14 @@ pub fn submit(officer: TestClient, county: Str, village: Village) -> Reply {
 // An open lottery, with Ann as an officer of Siaya. The two texts are paths.
 pub data Opened { coordinator: TestClient, ann: TestClient, lottery: Text, siaya: Text }
 
-pub fn open_lottery() -> Opened {
+// Ann submits these villages in Siaya.
+pub fn open_lottery(villages: [Village] = [], plan: Plan = sample_plan()) -> Opened {
   coordinator = log_in_coordinator()
-  lottery = announce(coordinator)
+  lottery = announce(coordinator, plan: plan)
   siaya = "{lottery}/counties/siaya"
-  Opened { coordinator, ann: new_officer(coordinator, siaya, "ann"), lottery, siaya }
+  ann = new_officer(coordinator, siaya, "ann")
+  for village in villages { expect submit(ann, siaya, village).status() == 201 }
+  Opened { coordinator, ann, lottery, siaya }
 }
 
 // Siaya's only balanced schedules put the neighbors v0 and v1 in one wave, and the rest in the
@@ -78,14 +92,7 @@ pub fn siaya_villages() -> List<Village> {
 }
 
 // Busia is left with no villages.
-pub fn filled_lottery() -> Opened {
-  opened = open_lottery()
-  for village in siaya_villages() {
-    expect submit(opened.ann, opened.siaya, village).status() == 201
-  }
-
-  opened
-}
+pub fn filled_lottery() -> Opened { open_lottery(siaya_villages()) }
 
 // test/upgraded.py says what these hold.
 const old_files = embed "../test/support/method-1/data/"
@@ -103,8 +110,7 @@ pub fn with_old_lottery(scene: fn(Opened, Moment)) {
     deadline = time.parse("2027-01-08T03:06:34.183804Z") else panic("that's a time")
     move_clock(deadline - 1m - Clock.now())
     start([])
-    (coordinator, lottery) =
-      (enter("/login", "zawadi"), "/lotteries/0664863d6c8b988e05668dcf4cb1ace0")
+    (coordinator, lottery) = (log_in("zawadi"), "/lotteries/0664863d6c8b988e05668dcf4cb1ace0")
     siaya = "{lottery}/counties/siaya"
     expect coordinator.delete("{siaya}/officers/ann").status() == 204
     ann = new_officer(coordinator, siaya, "new-ann")
