@@ -2,15 +2,27 @@ import ./plan { Capacities, Fallback, Fallbacks, Limits, Percent }
 import ./samples { example_plan, no_limits, sample_plan, village_at }
 import ./seed { hash_of }
 
-fn outcome_of(
+// The defaults are those of the worked examples, by the method that a new lottery has.
+fn draw_siaya(
   villages: [Village],
   capacities: Capacities,
-  limits: Limits,
-  seed: Str = "seed",
-  method: Method = 2,
-) -> Outcome {
-  (plan, county) = (Plan { ..sample_plan(), limits }, County { code: "siaya", capacities })
-  Inputs { plan, method, county, villages, seed }.draw_county().outcome
+  plan: Plan = example_plan(),
+  method: Method = 3,
+  seed: Text = hash_of("ab"),
+) -> Report {
+  Inputs {
+    plan,
+    method,
+    county: County { code: "siaya", capacities },
+    villages,
+    seed,
+  }.draw_county()
+}
+
+fn plan_within(limits: Limits) -> Plan { Plan { ..sample_plan(), limits } }
+
+fn plan_keeping(min_kept: Int, fallbacks: Fallbacks = []) -> Plan {
+  Plan { ..example_plan(), min_kept, fallbacks }
 }
 
 fn Outcome.issued(self) -> Draw {
@@ -20,29 +32,36 @@ fn Outcome.issued(self) -> Draw {
 
 test "the poor villages are spread over the waves" {
   villages = [village_at(0, poor: 90), village_at(10, poor: 90), village_at(20), village_at(30)]
-  limits = Limits { ..no_limits, poverty_gap: 5 }
-  draw = outcome_of(villages, [2, 2], limits, "{each(0..20)}", each(1, 2, 3)).issued()
+  plan = plan_within(Limits { ..no_limits, poverty_gap: 5 })
+  draw = draw_siaya(villages, [2, 2], plan, each(1, 2, 3), "{each(0..20)}").outcome.issued()
   expect draw.placements[0].wave != draw.placements[1].wave
   expect draw.kept < sample_plan().schedules
   expect draw.placements[0].times_first + draw.placements[1].times_first == draw.kept
 }
 
 test "no draw is issued when the plan can't be met" {
-  pair = [village_at(0, phones: 80), village_at(10)]
-  expect outcome_of([], [1], no_limits) == :no_draw(:too_few_villages)
-  expect outcome_of(pair, [1, 1, 1], no_limits) == :no_draw(:too_few_villages)
-  expect outcome_of(pair, [1], no_limits) == :no_draw(:too_many_villages)
-  expect outcome_of(pair, [2, 2], Limits { ..no_limits, phone_gap: 79.99 })
-    == :no_draw(:no_schedule_kept)
-  expect outcome_of(pair, [2, 2], Limits { ..no_limits, phone_gap: 80 }) is :drawn(_)
+  (pair, neighbors) = ([village_at(0, phones: 80), village_at(10)], [village_at(0), village_at(1)])
+  cases: List<(List<Village>, Capacities, Limits, NoDraw)> = [
+    ([], [1], no_limits, :too_few_villages),
+    (pair, [1, 1, 1], no_limits, :too_few_villages),
+    (pair, [1], no_limits, :too_many_villages),
+    (pair, [2, 2], Limits { ..no_limits, phone_gap: 79.99 }, :no_schedule_kept),
+    (neighbors, [1, 1], no_limits, :no_schedule_kept),
+    (neighbors, [2, 2], no_limits, :no_schedule_kept),
+  ]
 
-  neighbors = [village_at(0), village_at(1)]
-  expect outcome_of(neighbors, [1, 1], no_limits) == :no_draw(:no_schedule_kept)
-  expect outcome_of(neighbors, [2, 2], no_limits) == :no_draw(:no_schedule_kept)
+  method = each(1, 2, 3)
+  for (villages, capacities, limits, reason) in cases {
+    expect draw_siaya(villages, capacities, plan_within(limits), method).outcome == :no_draw(reason)
+  }
+
+  just_enough = plan_within(Limits { ..no_limits, phone_gap: 80 })
+  expect draw_siaya(pair, [2, 2], just_enough, method).outcome is :drawn(_)
 }
 
 test "a group that the first wave can't hold is shown to have no chance" {
-  draw = outcome_of([0, 1, 50].map(step => village_at(step)), [1, 2], no_limits).issued()
+  villages = [0, 1, 50].map(step => village_at(step))
+  draw = draw_siaya(villages, [1, 2], plan_within(no_limits), each(1, 2, 3)).outcome.issued()
   expect draw.placements == [
     Placement { code: "v0", group: "v0", wave: 1, times_first: 0 },
     Placement { code: "v1", group: "v0", wave: 1, times_first: 0 },
@@ -54,8 +73,11 @@ test "over many seeds, villages go first as often as their chances say" {
   villages = [(0, 100), (1, 100), (20, 300), (30, 50), (40, 150), (50, 200)].map(
     ((step, households)) => village_at(step, households)
   )
-  limits = Limits { ..no_limits, size_gap: 70 }
-  draws = List.filled_by(1_000, seed => outcome_of(villages, [2, 4], limits, "{seed}").issued())
+  (plan, method) = (plan_within(Limits { ..no_limits, size_gap: 70 }), each(1, 2, 3))
+  draws = List.filled_by(1_000, seed => {
+    draw_siaya(villages, [2, 4], plan, method, "{seed}").outcome.issued()
+  })
+
   for i in 0..villages.size {
     promised = draws.sum(draw => draw.placements[i].times_first * 1_000 / draw.kept) / 1_000
     went_first = draws.count(draw => draw.placements[i].wave == 0)
@@ -73,7 +95,8 @@ test "with room, no limits and a group for each wave, there's always a draw" (
 ) {
   villages = spots.map(((step, size)) => village_at(step, Int(size) + 1, size))
   group_count = Set.of(village.find_leaders(villages, sample_plan().nearby_meters)).size
-  outcome = outcome_of(villages, List.filled(wave_count, 5_000), no_limits, method: method)
+  outcome =
+    draw_siaya(villages, List.filled(wave_count, 5_000), plan_within(no_limits), method).outcome
   expect (outcome is :drawn(_)) == (group_count >= wave_count)
   if outcome is :drawn(draw) {
     expect draw.kept == sample_plan().schedules
@@ -98,20 +121,11 @@ fn in_groups(sizes: [Int]) -> List<Village> {
   villages
 }
 
-fn draw_groups(
-  sizes: [Int],
-  capacities: Capacities,
-  schedules: Int,
-  method: Method,
-  seed: Str,
-) -> Report {
-  (plan, county) = (Plan { ..example_plan(), schedules }, County { code: "siaya", capacities })
-  Inputs { plan, method, county, villages: in_groups(sizes), seed }.draw_county()
-}
-
 fn kept_of_twelve_large_groups(seed: Str) -> Int {
   sizes = List.filled(12, 10) + List.filled(24, 1)
-  draw_groups(sizes, List.filled(12, 12), 1_000, 2, seed).outcome.issued().kept
+  plan = Plan { ..example_plan(), schedules: 1_000 }
+  draw_siaya(in_groups(sizes), List.filled(12, 12), plan, method: 2, seed: seed).outcome
+    .issued().kept
 }
 
 expect kept_of_twelve_large_groups(hash_of("ab")) == 1_000
@@ -120,21 +134,23 @@ test "when each wave has room for one large group, every schedule is kept" (secr
   expect kept_of_twelve_large_groups(hash_of(secrets)) == 1_000
 }
 
-fn draw_siaya(method: Method, capacities: Capacities) -> Draw {
-  draw_groups([3, 2, 1, 1, 1], capacities, 20, method, hash_of("ab")).outcome.issued()
-}
+fn mixed_groups() -> List<Village> { in_groups([3, 2, 1, 1, 1]) }
 
 fn Draw.first_wave(self) -> List<Code> { @placements.filter(it => it.wave == 0).map(it => it.code) }
 
 test "a worked example, with the large groups dealt first" {
-  draw = draw_siaya(2, [4, 4])
+  draw = draw_siaya(mixed_groups(), [4, 4], method: 2).outcome.issued()
   expect (draw.kept, draw.chosen) == (20, 15)
   expect draw.first_wave() == ["a1", "a2", "a3", "e1"]
   expect draw.placements.map(it => it.times_first) == [13, 13, 13, 7, 7, 9, 9, 9]
 }
 
 test "the same example, with capacities that differ or by method 1" {
-  draw = each(draw_siaya(2, [4, 5]), draw_siaya(1, [4, 4]))
+  report = each(
+    draw_siaya(mixed_groups(), [4, 5], method: 2),
+    draw_siaya(mixed_groups(), [4, 4], method: 1),
+  )
+  draw = report.outcome.issued()
   expect (draw.kept, draw.chosen) == (13, 8)
   expect draw.first_wave() == ["a1", "a2", "a3", "e1"]
   expect draw.placements.map(it => it.times_first) == [6, 6, 6, 7, 7, 8, 5, 7]
@@ -142,11 +158,11 @@ test "the same example, with capacities that differ or by method 1" {
 
 test "a try counts the schedules that it discards, by why" {
   for (capacity, discarded) in [(3, Discarded { no_room: 20 }), (5, Discarded { empty_wave: 20 })] {
-    expect draw_groups([5], [capacity, capacity], 20, 1, "seed").tries
+    expect draw_siaya(in_groups([5]), [capacity, capacity], method: 1).tries
       == [Try { tier: 0, order: :shuffled, largest_group: 5, kept: 0, discarded }]
   }
 
-  expect draw_groups([2, 3], [5, 5], 20, 2, "seed").tries == [
+  expect draw_siaya(in_groups([2, 3]), [5, 5], method: 2).tries == [
     Try {
       tier: 0,
       order: :largest_first,
@@ -157,26 +173,15 @@ test "a try counts the schedules that it discards, by why" {
   ]
 }
 
+fn trios_and_pairs() -> List<Village> { in_groups([3, 3, 2, 2, 2]) }
+
 test "method 3 falls back on the shuffled order, and method 2 doesn't" {
-  (sizes, seed) = ([3, 3, 2, 2, 2], hash_of("ab"))
-  [first, second, third] = [1, 2, 3].map(method => draw_groups(sizes, [7, 7], 20, method, seed))
-    else panic("there are three")
+  [first, second, third] = [1, 2, 3].map(
+    method => draw_siaya(trios_and_pairs(), [7, 7], method: method)
+  ) else panic("there are three")
   expect first.outcome is :drawn(_) and second.outcome == :no_draw(:no_schedule_kept)
   expect third == Report { outcome: first.outcome, tries: second.tries + first.tries }
 }
-
-fn draw_example(
-  villages: [Village],
-  capacities: Capacities,
-  min_kept: Int = 1,
-  fallbacks: Fallbacks = [],
-) -> Report {
-  (plan, county) =
-    (Plan { ..example_plan(), min_kept, fallbacks }, County { code: "siaya", capacities })
-  Inputs { plan, method: 3, county, villages, seed: hash_of("ab") }.draw_county()
-}
-
-fn trios_and_pairs() -> List<Village> { in_groups([3, 3, 2, 2, 2]) }
 
 const tries_of_trios_and_pairs: List<Try> = [
   Try {
@@ -196,9 +201,9 @@ const tries_of_trios_and_pairs: List<Try> = [
 ]
 
 test "a try that keeps just `min_kept` is the last" {
-  report = draw_example(trios_and_pairs(), [7, 7], 4)
+  report = draw_siaya(trios_and_pairs(), [7, 7], plan_keeping(4))
   expect report.tries == tries_of_trios_and_pairs
-  expect report == draw_example(trios_and_pairs(), [7, 7])
+  expect report == draw_siaya(trios_and_pairs(), [7, 7])
 
   draw = report.outcome.issued()
   expect (draw.kept, draw.chosen) == (4, 17)
@@ -207,7 +212,7 @@ test "a try that keeps just `min_kept` is the last" {
 }
 
 test "there's no draw from fewer than `min_kept`" {
-  expect draw_example(trios_and_pairs(), [7, 7], 5)
+  expect draw_siaya(trios_and_pairs(), [7, 7], plan_keeping(5))
     == Report { outcome: :no_draw(:too_few_kept), tries: tries_of_trios_and_pairs }
 }
 
@@ -224,10 +229,10 @@ fn keeping_none(tier: Size, largest_group: Size, discarded: Discarded) -> List<T
 
 test "a fallback is used only if both tries before it keep too few" {
   looser: Fallbacks = [Fallback { limits: size_gap_of(50) }]
-  expect draw_example(trios_and_pairs(), [7, 7], 4, looser)
-    == draw_example(trios_and_pairs(), [7, 7], 4)
+  expect draw_siaya(trios_and_pairs(), [7, 7], plan_keeping(4, looser))
+    == draw_siaya(trios_and_pairs(), [7, 7], plan_keeping(4))
 
-  report = draw_example(trios_and_pairs(), [7, 7], 5, looser)
+  report = draw_siaya(trios_and_pairs(), [7, 7], plan_keeping(5, looser))
   expect report.tries == tries_of_trios_and_pairs + [keeping_all(1, 3)]
 
   draw = report.outcome.issued()
@@ -244,7 +249,7 @@ test "each tier groups by its own distance, and each county goes through the tie
   })
 
   closer: Fallbacks = [Fallback { nearby_meters: 500 }, Fallback { nearby_meters: 0 }]
-  report = draw_example(villages, [2, 2], 1, closer)
+  report = draw_siaya(villages, [2, 2], plan_keeping(1, closer))
   expect report.tries == keeping_none(0, 4, Discarded { no_room: 20 }) + [keeping_all(1, 2)]
 
   draw = report.outcome.issued()
@@ -256,7 +261,7 @@ test "each tier groups by its own distance, and each county goes through the tie
     Placement { code: "v4", group: "v3", wave: 1, times_first: 9 },
   ]
 
-  other = draw_example(in_groups([1, 1, 1, 1]), [2, 2], 1, closer)
+  other = draw_siaya(in_groups([1, 1, 1, 1]), [2, 2], plan_keeping(1, closer))
   expect other.tries == [keeping_all(0, 1)] and other.outcome.issued().tier == 0
 }
 
@@ -268,17 +273,17 @@ test "a tier with too few places is skipped" {
   ]
 
   (five, uneven) = (in_groups([1; 5]), keeping_none(1, 1, Discarded { size_gap: 20 }))
-  report = draw_example(five, [2, 2], 1, fallbacks)
+  report = draw_siaya(five, [2, 2], plan_keeping(1, fallbacks))
   expect report.tries == uneven + [keeping_all(3, 1)]
 
   draw = report.outcome.issued()
   expect (draw.tier, draw.chosen) == (3, 15) and draw.first_wave() == ["a1", "b1", "d1"]
 
-  expect draw_example(five, [2, 2], 1, copy fallbacks[..2])
+  expect draw_siaya(five, [2, 2], plan_keeping(1, copy fallbacks[..2]))
     == Report { outcome: :no_draw(:no_schedule_kept), tries: uneven }
-  expect draw_example(in_groups([1; 7]), [2, 2], 1, fallbacks)
+  expect draw_siaya(in_groups([1; 7]), [2, 2], plan_keeping(1, fallbacks))
     == Report { outcome: :no_draw(:too_many_villages), tries: [] }
-  expect draw_example(in_groups([1]), [2, 2], 1, fallbacks)
+  expect draw_siaya(in_groups([1]), [2, 2], plan_keeping(1, fallbacks))
     == Report { outcome: :no_draw(:too_few_villages), tries: [] }
 }
 
@@ -288,8 +293,8 @@ test "where capacities differ a tier gets one try, and any kept schedule makes i
     villages[i].profile = village_at(i * 100, 100, poor, phones).profile
   }
 
-  report =
-    draw_example(villages, [2, 3], 20, [Fallback { nearby_meters: 100_000, extra_places: 1 }])
+  one_group = Fallback { nearby_meters: 100_000, extra_places: 1 }
+  report = draw_siaya(villages, [2, 3], plan_keeping(20, [one_group]))
   expect report.outcome == :no_draw(:too_few_kept)
   expect report.tries == [
     Try {
@@ -313,10 +318,11 @@ test "a schedule counts under its first fault, whichever waves have it" {
   var villages = in_groups([1; 3])
   villages[1].profile.poor_households = 90
   villages[2].profile = village_at(200, 200, poor: 60, phones: 140).profile
-  expect draw_example(villages, [1, 1, 1]).tries == keeping_none(0, 1, Discarded { size_gap: 20 })
+  expect draw_siaya(villages, [1, 1, 1]).tries == keeping_none(0, 1, Discarded { size_gap: 20 })
 }
 
 test "the most extra places can be added to the largest capacity" {
   roomy = Fallback { extra_places: 5_000, limits: no_limits }
-  expect draw_example(in_groups([2, 1]), [5_000, 5_000], 1, [roomy]).outcome.issued().tier == 1
+  report = draw_siaya(in_groups([2, 1]), [5_000, 5_000], plan_keeping(1, [roomy]))
+  expect report.outcome.issued().tier == 1
 }
