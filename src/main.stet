@@ -18,6 +18,7 @@ import ./profiles
 import ./reset { Reset }
 import ./results
 import ./state { coordinator_role, database }
+import ./village_list
 
 // A stored profile is opened only for its author, or once its lottery's seed is revealed. That
 // takes this claim and those of the functions that it names.
@@ -34,6 +35,7 @@ fn add_routes(edit router: http.Router<Text>) {
   accounts.add_routes(edit router)
   lotteries.add_routes(edit router)
   officers.add_routes(edit router)
+  village_list.add_routes(edit router)
   profiles.add_routes(edit router)
   results.add_routes(edit router)
   router.health("/healthz", () => true)

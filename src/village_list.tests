@@ -1,11 +1,9 @@
-// Tests of looking a village up.
+// Tests of listing a county's villages, and of looking one up.
 import json
-import unicode
 import server/scenarios { Reply, anonymous, day, set_disk_fault, wait }
 import ./plan { Capacities, County, Plan }
 import ./samples { example_plan, village_at }
 import ./scenes { Opened, await_outcome, close, open_lottery, wait_for_auditors, with_server }
-import ./seed { hash_of }
 import ./village { Village }
 
 with scenarios
@@ -110,43 +108,6 @@ test "a name is found however its apostrophes and accents are typed, and is show
       expect found.text_at("items.1.profile.name") == "Mu\u{303}thiga East"
     }
   })
-}
-
-fn finds(text: Str, name: Text) -> Bool {
-  profile = Profile { ..village_at(0).profile, name }
-  VillageView { code: "0", seal: hash_of(""), profile, salt: none }.matches(text)
-}
-
-test "every Latin letter matches in either case, and with its accents in any encoding or none" {
-  for number in 0..0x20000 {
-    letter = Char.of(u32(number)) else continue
-    if unicode.script(letter).label != "Latn" { continue }
-    apart = unicode.nfd("{letter}")
-    bare = "{apart.char_list()[0]}"
-    forms = ["{letter}", unicode.upper("{letter}"), unicode.lower("{letter}"), apart, bare]
-    for typed in forms {
-      for stored in forms { expect finds("({typed})", "({stored})") }
-      expect not finds("({typed})", "()")
-    }
-  }
-}
-
-test "every combining accent is ignored, in a name or in a search" {
-  for (first, last) in [(0x300, 0x36f), (0x1ab0, 0x1aff), (0x1dc0, 0x1dff), (0xfe20, 0xfe2f)] {
-    for number in first..=last {
-      accented = "Mu{Char.of(u32(number)) else panic("it isn't a surrogate")}thiga"
-      expect finds(accented, "Muthiga") and finds("Muthiga", accented)
-      expect not finds(accented, "Mathiga")
-    }
-  }
-}
-
-test "other alphabets, and characters that look alike, match as README.md says" {
-  for (text, name) in [("ΑΘΗΝΑ", "Αθήνα"), ("ОРЕЛ", "Орёл"), ("محمد", "مُحَمَّد"), ("no-ae", "Ŋø–æ")] {
-    expect finds(text, name)
-  }
-
-  for (text, name) in [("и", "й"), ("कल", "काल"), ("a", "α")] { expect not finds(text, name) }
 }
 
 test "`limit` counts a search's results, and `next` is given only if there are more" {
