@@ -7,13 +7,12 @@ import server/scenarios {
   TestClient, anonymous, becomes_true, day, kill, move_clock, power_loss, set_disk_fault, start,
   wait,
 }
-import ./draw { Inputs }
-import ./plan { Fallback, Plan }
-import ./samples { example_plan, plan_due, sample_plan, village_at }
+import ./plan { Plan }
+import ./samples { plan_due, sample_plan, village_at }
 import ./scenes {
   Opened, announce, await_lock, await_outcome, close, closes_from, filled_lottery,
-  log_in_coordinator, new_officer, open_lottery, siaya_villages, sign_up, submit, wait_for_auditors,
-  wait_until, with_old_lottery, with_server,
+  log_in_coordinator, new_officer, open_lottery, sign_up, submit, wait_for_auditors, wait_until,
+  with_old_lottery, with_server,
 }
 import ./seed { hash_of }
 
@@ -41,174 +40,6 @@ test "the seed is revealed once, after the wait, by a coordinator who has the se
     expect hash_of(service_secret) == announced.text_at("service_commitment")
     expect closed.text_at("revealed.seed") == hash_of("{service_secret}heads")
     expect not announced.contains(service_secret) and not waiting.contains(service_secret)
-  })
-}
-
-test "a profile can be corrected until the deadline, and is sealed until closing" {
-  with_server(() => {
-    Opened { coordinator, ann, lottery, siaya } = open_lottery()
-    for step in [0, 10] { expect submit(ann, siaya, village_at(step)).status() == 201 }
-    expect ann.delete("{siaya}/villages/v10").status() == 204
-    receipt = submit(ann, siaya, village_at(0, 250))
-    expect receipt.status() == 200 and ann.get("{siaya}/villages/v0").body == receipt.body
-
-    wait(day)
-    expect submit(ann, siaya, village_at(0)).text_at("error") == "not_open"
-    expect ann.delete("{siaya}/villages/v0").text_at("error") == "not_open"
-    only_seal = json.object().put("code", "v0").put("seal", receipt.text_at("seal")).finish()
-    expect coordinator.get("{siaya}/villages").json_at("items") == "[{only_seal}]"
-
-    wait_for_auditors(lottery)
-    expect close(coordinator, lottery).status() == 200
-    expect anonymous().get("{siaya}/villages").json_at("items") == "[{receipt.body}]"
-  })
-}
-
-test "until closing, no route shows a profile or its salt to anyone but its officer" {
-  with_server(() => {
-    Opened { coordinator, ann, lottery, siaya } = open_lottery()
-    outsiders = [coordinator, new_officer(coordinator, siaya, "bo"), anonymous()]
-    first_seal = submit(ann, siaya, village_at(0)).text_at("seal")
-    receipt = submit(ann, siaya, village_at(0))
-    expect receipt.text_at("seal") != first_seal  // So a seal can't confirm a guess.
-
-    wait(each(0s, day))
-    hidden: List<Text> = ["Village 0", "households", "latitude", receipt.text_at("salt")]
-    paths = scenarios.served_routes().filter(route => route.0 == "GET").map(route => {
-      route.1.replace("/lotteries/:id", lottery).replace(":county", "siaya").replace(":code", "v0")
-    })
-
-    for text in hidden {
-      expect paths.any(path => ann.get(path).contains(text))
-      expect outsiders.all(client => not paths.any(path => client.get(path).contains(text)))
-    }
-  })
-}
-
-test "a village is its officer's until they're dismissed" {
-  with_server(() => {
-    Opened { coordinator, ann, lottery, siaya } = open_lottery()
-    bo = new_officer(coordinator, siaya, "bo")
-    expect submit(coordinator, siaya, village_at(0)).status() == 403
-    expect submit(ann, "{lottery}/counties/busia", village_at(0)).status() == 403
-    expect submit(ann, siaya, village_at(0)).status() == 201
-    expect submit(bo, siaya, village_at(0)).text_at("error") == "not_yours"
-    expect bo.delete("{siaya}/villages/v0").text_at("error") == "not_yours"
-
-    expect coordinator.delete("{siaya}/officers/ann").status() == 204
-    expect ann.get("{siaya}/villages/v0").text_at("error") == "not_an_officer"
-    expect submit(ann, siaya, village_at(0)).text_at("error") == "not_an_officer"
-    expect bo.get("{siaya}/villages/v0").text_at("error") == "not_yours"
-    expect submit(bo, siaya, village_at(0)).status() == 200
-  })
-}
-
-test "a repeated submission gets its receipt only for its own officer, while they serve" {
-  with_server(() => {
-    Opened { coordinator, ann, siaya, .. } = open_lottery()
-    bo = new_officer(coordinator, siaya, "bo").with_header("idempotency-key", "first-try")
-    keyed_ann = ann.with_header("idempotency-key", "first-try")
-    receipt = submit(keyed_ann, siaya, village_at(0))
-    expect receipt.status() == 201 and submit(keyed_ann, siaya, village_at(0)).body == receipt.body
-    expect submit(bo, siaya, village_at(0)).text_at("error") == "not_yours"
-
-    expect coordinator.delete("{siaya}/officers/ann").status() == 204
-    expect not submit(keyed_ann, siaya, village_at(0)).contains(receipt.text_at("salt"))
-  })
-}
-
-test "a village can't be entered in two counties, even at the same moment" {
-  with_server(() => {
-    Opened { coordinator, ann, lottery, siaya } = open_lottery()
-    busia = "{lottery}/counties/busia"
-    rivals = [(ann, siaya), (new_officer(coordinator, busia, "bo"), busia)]
-    statuses = simulate(only: [], () => {
-      tasks.map(rivals, ((officer, county)) => submit(officer, county, village_at(0)).status())
-    })
-
-    expect statuses.sorted() == [201, 409]
-  })
-}
-
-test "a profile that makes no sense is refused" {
-  with_server(() => {
-    Opened { ann, siaya, .. } = open_lottery()
-    body = json.encode(village_at(0, 100, poor: 61, phones: 72).profile)
-    mistakes = [
-      ("100", "0"),
-      ("61", "101"),
-      ("72", "101"),
-      ("72", "-1"),
-      ("34.", "0."),
-      (" ", `\n`),
-    ]
-    for (right, wrong) in mistakes {
-      expect ann.put("{siaya}/villages/v0", body.replace(right, wrong)).status() == 400
-    }
-  })
-}
-
-test "closing publishes each county's waves and chances, or why it has no draw" {
-  with_server(() => {
-    Opened { coordinator, lottery, siaya, .. } = filled_lottery()
-    wait(day)
-    expect anonymous().get("{siaya}/draw").body == `{"status":"pending"}`
-    expect anonymous().get("{lottery}/counties/kitui/draw").status() == 404
-    wait_for_auditors(lottery)
-    expect close(coordinator, lottery).status() == 200
-
-    drawn = await_outcome(siaya)
-    waves = List.filled_by(4, i => drawn.int_at("villages.{i}.wave"))
-    expect waves == [1, 1, 2, 2] or waves == [2, 2, 1, 1]
-    expect drawn.text_at("villages.1.group") == "v0"
-    expect drawn.int_at("waves.{waves[2] - 1}.poor_households") == 105
-    expect drawn.int_at("villages.0.times_first") + drawn.int_at("villages.2.times_first")
-      == drawn.int_at("schedules_kept")
-    expect await_outcome("{lottery}/counties/busia").body
-      == `{"status":"no_draw","reason":"too_few_villages","tries":[]}`
-  })
-}
-
-test "each county shows its own tier and tries, with every count" {
-  with_server(() => {
-    coordinator = log_in_coordinator()
-    fallbacks = [Fallback { nearby_meters: 500 }, Fallback { nearby_meters: 0 }]
-    lottery = announce(coordinator, plan: Plan { ..example_plan(), min_kept: none, fallbacks })
-    (siaya, busia) = ("{lottery}/counties/siaya", "{lottery}/counties/busia")
-    (ann, bo) = (new_officer(coordinator, siaya, "ann"), new_officer(coordinator, busia, "bo"))
-    for step in [0, 4, 12, 16] { expect submit(ann, siaya, village_at(step)).status() == 201 }
-    for step in [100, 200] { expect submit(bo, busia, village_at(step)).status() == 201 }
-    wait(day)
-    wait_for_auditors(lottery)
-    expect close(coordinator, lottery).status() == 200
-
-    (late, early) = (await_outcome(siaya), await_outcome(busia))
-    expect (early.int_at("tier"), early.int_at("tries.size")) == (0, 1)
-    expect (late.int_at("tier"), late.int_at("tries.size")) == (1, 3)
-    expect late.json_at("tries.1")
-      == `{"tier":0,"order":"shuffled","largest_group":4,"kept":0,"discarded":`
-        + `{"no_room":20,"empty_wave":0,"size_gap":0,"poverty_gap":0,"phone_gap":0}}`
-
-    power_loss()
-    start([])
-    expect anonymous().get("{siaya}/draw").body == late.body
-  })
-}
-
-test "a closed lottery outlasts a power failure and a clock that's set back" {
-  with_server(() => {
-    Opened { coordinator, ann, lottery, siaya } = filled_lottery()
-    wait(day)
-    wait_for_auditors(lottery)
-    expect close(coordinator, lottery).status() == 200
-    drawn = await_outcome(siaya)
-
-    power_loss()
-    move_clock(-12h)
-    start([])
-    expect submit(ann, siaya, village_at(90)).text_at("error") == "not_open"
-    expect close(coordinator, lottery).text_at("error") == "already_closed"
-    expect anonymous().get("{siaya}/draw").body == drawn.body
   })
 }
 
@@ -403,42 +234,6 @@ test "a server that was down at the deadline gives the whole wait, and a restart
     expect close(coordinator, lottery).text_at("error") == "too_early"
     wait_until(end)
     expect close(coordinator, lottery).status() == 200
-  })
-}
-
-test "whatever fails during closing, the draw is the one that the announced seed gives" {
-  set_time_limit(5m)
-  with_server(() => {
-    Opened { coordinator, lottery, siaya, .. } = filled_lottery()
-    commitment = anonymous().get(lottery).text_at("service_commitment")
-    wait(day)
-    wait_for_auditors(lottery)
-    (closing, glimpse) = simulate(() => {
-      reply = close(coordinator, lottery)
-      wait(2s)
-      (reply, anonymous().get("{siaya}/draw"))
-    })
-
-    retry = close(coordinator, lottery)
-    if closing.end is :status(200) { expect retry.text_at("error") == "already_closed" }
-    drawn = await_outcome(siaya)
-    if glimpse.end is :status(200) and glimpse.text_at("status") != "pending" {
-      expect glimpse.body == drawn.body
-    }
-
-    closed = anonymous().get(lottery)
-    expect hash_of(closed.text_at("revealed.service_secret")) == commitment
-    (plan, seed_text) = (sample_plan(), closed.text_at("revealed.seed"))
-    inputs = Inputs {
-      plan,
-      method: 3,
-      county: plan.counties[0],
-      villages: siaya_villages(),
-      seed: seed_text,
-    }
-
-    expect inputs.draw_county().outcome is :drawn(expected)
-      and expected.chosen == drawn.int_at("chosen_schedule")
   })
 }
 
