@@ -1,6 +1,6 @@
 // Tests of accounts, and of appointing them as officers.
-import server/scenarios { anonymous, as_user }
-import ./scenes { announce, enter, log_in_coordinator, sign_up, with_server }
+import server/scenarios { anonymous, as_user, kill, start }
+import ./scenes { announce, enter, log_in_coordinator, open_lottery, sign_up, with_server }
 
 with scenarios
 
@@ -12,6 +12,19 @@ test "a name and a password can be sent as a form" {
     }
 
     expect anonymous().post("/login", "name=bo&password=a+long+phrase", :form).status() == 401
+  })
+}
+
+test "logging out ends just that token, for good" {
+  with_server(() => {
+    roster = "{open_lottery().siaya}/officers"
+    (first, second) = (log_in_coordinator(), log_in_coordinator())
+    expect second.post("/logout", "").status() == 204
+    expect second.get(roster).status() == 401 and first.get(roster).status() == 200
+
+    kill()
+    start([])
+    expect second.get(roster).status() == 401 and first.get(roster).status() == 200
   })
 }
 

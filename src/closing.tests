@@ -41,6 +41,14 @@ test "the seed is revealed once, after the wait, by a coordinator who has the se
   })
 }
 
+test "a secret that doesn't fit in a request is refused" {
+  with_server(() => {
+    Opened { coordinator, lottery, .. } = open_lottery()
+    refusal = close(coordinator, lottery, "x".repeat(70_000))
+    expect refusal.status() == 413 and refusal.text_at("error") == "too_large"
+  })
+}
+
 test "a profile at the deadline is either refused or drawn, and after the wait one closing wins" {
   with_server(() => {
     Opened { coordinator, ann, lottery, siaya } = open_lottery()

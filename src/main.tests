@@ -2,13 +2,20 @@
 // clock, by the steps in scenes.tests.
 import server/access_test { Customer }
 import server/request_search
-import server/scenarios { day }
+import server/scenarios { anonymous, day }
 import ./samples { plan_due, village_at }
 import ./scenes {
   announce, close, log_in_coordinator, new_officer, submit, wait_for_auditors, with_server,
 }
 
 with scenarios
+
+test "anyone can ask whether the server is up" {
+  with_server(() => {
+    health = anonymous().get("/healthz")
+    expect health.status() == 200 and health.body == "ok"
+  })
+}
 
 // A "customer" is an open lottery and its officers. A finished one shows the tests how to close.
 fn set_up_customer(name: Str) -> Customer {

@@ -5,7 +5,7 @@ import server/scenarios {
   stored_rows, wait,
 }
 import ./samples
-import ./scenes { Opened, announcement, enter, filled_lottery, log_in, with_server }
+import ./scenes { Opened, announcement, enter, filled_lottery, log_in, open_lottery, with_server }
 
 with scenarios
 
@@ -71,6 +71,26 @@ test "a reset that can't be made says why, changes nothing and doesn't start" {
     expect coordinator.get("{siaya}/officers").status() == 200
     expect ann.get("{siaya}/officers").status() == 403
     expect enter("/join", "nobody", old_password).status() == 200
+  })
+}
+
+test "an ordinary start with an officer's name warns, and leaves her account as it was" {
+  with_server(() => {
+    Opened { ann, siaya, .. } = open_lottery()
+    since = scenarios.checkpoint()
+    start_with("", "ann", new_password)
+    expect since.was_logged("WARNING: no working admin")
+    expect can_log_in("ann", old_password) and not can_log_in("ann", new_password)
+    expect ann.get("{siaya}/officers").status() == 403
+  })
+}
+
+test "a start with COORDINATOR_RESET=true is an ordinary one" {
+  with_server(() => {
+    Opened { coordinator, siaya, .. } = open_lottery()
+    start_with("true", "wanjiru", new_password)
+    expect can_log_in("wanjiru", old_password) and not can_log_in("wanjiru", new_password)
+    expect coordinator.get("{siaya}/officers").status() == 200
   })
 }
 

@@ -3,7 +3,9 @@ import json
 import tasks
 import server/scenarios { anonymous, day, wait }
 import ./samples { village_at }
-import ./scenes { Opened, close, new_officer, open_lottery, submit, wait_for_auditors, with_server }
+import ./scenes {
+  Opened, announce, close, new_officer, open_lottery, submit, wait_for_auditors, with_server,
+}
 
 with scenarios
 
@@ -80,6 +82,26 @@ test "a repeated submission gets its receipt only for its own officer, while the
   })
 }
 
+test "a code is taken only within its own lottery, and until it's withdrawn" {
+  with_server(() => {
+    Opened { coordinator, ann, lottery, siaya } = open_lottery()
+    busia = "{lottery}/counties/busia"
+    other_busia = "{announce(coordinator, "tails")}/counties/busia"
+    for county in [busia, other_busia] {
+      expect coordinator.put("{county}/officers/ann", "").status() == 204
+    }
+
+    expect submit(ann, siaya, village_at(1)).status() == 201
+    refusal = submit(ann, busia, village_at(1))
+    expect refusal.status() == 409 and refusal.text_at("error") == "code_taken"
+    expect submit(ann, other_busia, village_at(1)).status() == 201
+
+    expect ann.delete("{siaya}/villages/v1").status() == 204
+    expect ann.delete("{siaya}/villages/v1").status() == 404
+    expect submit(ann, busia, village_at(1)).status() == 201
+  })
+}
+
 test "a village can't be entered in two counties, even at the same moment" {
   with_server(() => {
     Opened { coordinator, ann, lottery, siaya } = open_lottery()
@@ -107,6 +129,40 @@ test "a profile that makes no sense is refused" {
     ]
     for (right, wrong) in mistakes {
       expect ann.put("{siaya}/villages/v0", body.replace(right, wrong)).status() == 400
+    }
+  })
+}
+
+test "a code has at most 64 characters and no capitals, and a name at most 200 bytes" {
+  with_server(() => {
+    Opened { ann, siaya, .. } = open_lottery()
+    body = json.encode(village_at(0).profile)
+    expect ann.put("{siaya}/villages/{"x".repeat(64)}", body).status() == 201
+    for code in ["x".repeat(65), "V"] {
+      refusal = ann.put("{siaya}/villages/{code}", body)
+      expect refusal.status() == 404 and refusal.text_at("error") == "not_found"
+    }
+
+    longest = "\u{169}".repeat(100)
+    expect ann.put("{siaya}/villages/v0", body.replace("Village 0", longest)).status() == 201
+    expect ann.put("{siaya}/villages/v1", body.replace("Village 0", "{longest}x")).status() == 400
+  })
+}
+
+test "coordinates lie in the box around Kenya, and are whole millionths of a degree" {
+  with_server(() => {
+    Opened { ann, siaya, .. } = open_lottery()
+    rest = `"name":"Akala","households":100,"poor_households":30,"phone_households":70`
+    for i, (latitude, longitude, status) in [
+      ("5.5", "42", 201),
+      ("-5", "33.5", 201),
+      ("5.500001", "34", 400),
+      ("0", "33.499999", 400),
+      ("0.0612345", "34", 400),
+      ("0.06000000", "34", 201),
+    ] {
+      body = "\{\"latitude\":{latitude},\"longitude\":{longitude},{rest}\}"
+      expect (body, ann.put("{siaya}/villages/v{i}", body).status()) == (body, status)
     }
   })
 }

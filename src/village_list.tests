@@ -53,6 +53,25 @@ fn codes_in(reply: Reply) -> Text {
 const nothing_found = `{"items":[],"names_searched":true}`
 const no_code_found = `{"items":[],"names_searched":false}`
 
+test "a page has 100 villages unless `limit` says 1 to 1,000, and a bad cursor gives the first" {
+  codes = List.filled_by(101, i => "v{(i + 1).zero_pad(3)}")
+  with_server(() => {
+    villages = "{open_lottery(named(codes.map(code => (code, code)))).siaya}/villages"
+    first = anonymous().get(villages)
+    expect codes_in(first) == codes[..100].join(" ")
+    second = anonymous().get("{villages}?from={first.text_at("next")}")
+    expect codes_in(second) == "v101" and not second.contains("next")
+
+    whole = anonymous().get("{villages}?limit=1000")
+    expect codes_in(whole) == codes.join(" ") and not whole.contains("next")
+    for limit in [0, 1_001] {
+      expect anonymous().get("{villages}?limit={limit}").status() == 400
+    }
+
+    expect anonymous().get("{villages}?from=zzz").body == first.body
+  })
+}
+
 test "a search finds part of a code or a name, in either case, and has no wildcards" {
   with_server(() => {
     Opened { siaya, .. } = closed(open_siaya(six_villages()))
