@@ -5,28 +5,8 @@ import ./dice { Dice }
 import ./plan { Capacities, Meters, TierCapacities, TierCapacity }
 import ./village { Village, are_leaders, find_leaders }
 
-// A version of audit/METHOD.md. They differ in the tries that they make, and only 3 publishes
-// those.
-pub type Method = Int where 1 <= it <= 3
-
 // The order in which groups take their turns.
 pub type Order = largest_first | shuffled
-
-// Returns the order for each try that a method makes in one tier. Extra places don't change whether
-// the capacities are equal.
-pub fn orders_to_try(method: Method, capacities: Capacities) -> List<Order> {
-  claim if method == 1 or capacities.min() != capacities.max() {
-    result is [:shuffled]
-  } else if method == 2 {
-    result is [:largest_first]
-  } else {
-    result is [:largest_first, :shuffled]
-  }
-
-  // Where capacities differ, large groups would fill a small first wave and shut lone villages out.
-  if method == 1 or capacities.any(capacity => capacity != capacities[0]) { return [:shuffled] }
-  if method == 2 { [:largest_first] } else { [:largest_first, :shuffled] }
-}
 
 data Load { villages: Size = 0, households: Size = 0 }
 

@@ -49,9 +49,3 @@ test "groups with equally many villages keep their shuffled order" (label: Text)
   expect groups.deal(:largest_first, [20, 20, 20], label)
     == groups.deal(:shuffled, [20, 20, 20], label)
 }
-
-test "if any capacity differs, every method deals only in shuffled order" (method: Method) {
-  var capacities = List<plan.Capacity>.filled(3, 4)
-  capacities[each(0..3)] = each(3, 5)
-  expect orders_to_try(method, capacities) == [:shuffled]
-}

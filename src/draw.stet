@@ -3,8 +3,9 @@ part tries
 
 import server/store
 import ./balance { Fault, Totals, describes, first_fault, meets_plan }
-import ./dealing { Groups, Method, Order, orders_to_try }
+import ./dealing { Groups, Order }
 import ./dice { first_roll }
+import ./methods { Method, orders_to_try }
 import ./plan { Code, County, Limits, Meters, Plan, Terms, TierCapacities }
 import ./village { Village, are_leaders, keeps_neighbors_together, splits_neighbors }
 

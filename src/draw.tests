@@ -1,13 +1,14 @@
+import ./methods { newest_method }
 import ./plan { Capacities, Fallback, Fallbacks, Limits, Percent }
 import ./samples { example_plan, no_limits, sample_plan, village_at }
 import ./seed { hash_of }
 
-// The defaults are those of the worked examples, by the method that a new lottery has.
+// The defaults are those of the worked examples.
 fn draw_siaya(
   villages: [Village],
   capacities: Capacities,
   plan: Plan = example_plan(),
-  method: Method = 3,
+  method: Method = newest_method,
   seed: Text = hash_of("ab"),
 ) -> Report {
   Inputs {

@@ -5,7 +5,7 @@ import server/http { Anyone, Created, Reply, Request, Response, Staff }
 import server/jobs
 import server/saved_state { Tx }
 import server/verbs { Verbs }
-import ./dealing { Method }
+import ./methods { Method, newest_method }
 import ./paging { Listing, PageWanted }
 import ./plan { Plan }
 import ./results
@@ -70,7 +70,7 @@ fn announce(coordinator: Staff<Text>, request: Request, new: Announcement) -> Re
     lottery = Lottery {
       plan: new.plan.filled_in(),
       seed: Seed(new.coordinator_commitment, new_secret()),
-      method: 3,
+      method: newest_method,
     }
 
     if state.lotteries.has_conflict(id, lottery) {

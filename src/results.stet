@@ -11,6 +11,7 @@ import ./balance { Totals }
 import ./draw { Draw, NoDraw, Placement, Try }
 import ./envelope { VillageKey }
 import ./finished { Finished }
+import ./methods { Method, shows_tier_and_tries }
 import ./plan { Plan }
 import ./state { State, database }
 
@@ -63,7 +64,7 @@ OutcomeView is Json { tag = :member("status") }
 
 data NoDrawView { reason: NoDraw, tries: List<Try>? }
 
-// Only a lottery with method 3 shows `tier` and `tries`.
+// `tier` and `tries` are none if the lottery's method doesn't show them.
 pub data DrawView {
   tier: Size?,
   tries: List<Try>?,
@@ -99,25 +100,27 @@ pub fn outcome_in(state: State, id: Str, county: Str) -> OutcomeView {
   claim succeeds
     == (state.lotteries.row(id) is some(lottery)
       and lottery.plan.counties.any(it => it.code == county))
-  claim if succeeds {
+  claim if succeeds and state.lotteries.row(id)?.method is some(method) {
     match state.outcomes.row((id, county)) {
       none => result is :pending
-      some(report) => {
-        tries = if state.lotteries.row(id)?.method == 3 { some(report.tries) } else { none }
-        match report.outcome {
-          :no_draw(reason) => result is :no_draw(shown) and shown == NoDrawView { reason, tries }
-          :drawn(draw) => result is :drawn(shown) and shown == view_of(draw, tries)
+      some(report) => match report.outcome {
+        :no_draw(reason) => {
+          tries = if method == 3 { some(report.tries) } else { none }
+          result is :no_draw(shown) and shown == NoDrawView { reason, tries }
         }
+        :drawn(draw) => result is :drawn(shown) and shown == view_of(draw, report.tries, method)
       }
     }
   }
 
-  lottery = error.found(state.lottery_with_county(id, county))
+  method = error.found(state.lottery_with_county(id, county)).method
   report = state.outcomes.get((id, county)) else return :pending
-  tries = if lottery.method == 3 { some(report.tries) } else { none }
   match report.outcome {
-    :no_draw(reason) => :no_draw(NoDrawView { reason, tries })
-    :drawn(draw) => :drawn(view_of(draw, tries))
+    :no_draw(reason) => {
+      tries = if shows_tier_and_tries(method) { some(report.tries) } else { none }
+      :no_draw(NoDrawView { reason, tries })
+    }
+    :drawn(draw) => :drawn(view_of(draw, report.tries, method))
   }
 }
 
@@ -127,9 +130,9 @@ spec fn is_chance_of(chance: Chance, times: Int, kept: Int) -> Bool {
 }
 
 // The public counts waves from 1.
-fn view_of(draw: Draw, tries: List<Try>?) -> DrawView {
-  claim result.tries == tries
-  claim if tries is none { result.tier is none } else { result.tier == draw.tier }
+fn view_of(draw: Draw, tries: List<Try>, method: Method) -> DrawView {
+  claim if method == 3 { result.tries == tries } else { result.tries is none }
+  claim if method == 3 { result.tier == draw.tier } else { result.tier is none }
   claim result.schedules_kept == draw.kept and result.chosen_schedule == draw.chosen
   claim result.waves.size == draw.waves.size and every i, shown in result.waves {
     stored = draw.waves[i]
@@ -156,8 +159,8 @@ fn view_of(draw: Draw, tries: List<Try>?) -> DrawView {
   })
 
   DrawView {
-    tier: if tries is none { none } else { draw.tier },
-    tries,
+    tier: if shows_tier_and_tries(method) { draw.tier } else { none },
+    tries: if shows_tier_and_tries(method) { tries } else { none },
     schedules_kept: draw.kept,
     chosen_schedule: draw.chosen,
     waves,

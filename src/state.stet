@@ -4,10 +4,10 @@ part publishing
 import server/saved_state { Tx }
 import server/store
 import ./access
-import ./dealing { Method }
 import ./draw { Inputs, Outcome, Report }
 import ./envelope { Envelope, VillageKey }
 import ./finished { Finished }
+import ./methods { Method }
 import ./plan { Plan, max_villages_per_county }
 import ./seed { Seed, commits_to_empty_secret }
 import ./village { Profile, Village }
