@@ -1,5 +1,5 @@
 // The stored data, and the rules that every change to it has to follow.
-part publishing
+part publishing, state_rules
 
 import server/saved_state { Tx }
 import server/store
@@ -111,171 +111,87 @@ pub State is saved_state.Stored {
   keeps_members = true
   keeps_jobs = true
 
+  // Lists every rule by subject, and state_rules.stet spells each one out. A `proved require`
+  // covers the routes only if it's in this function, and not in one that this calls.
   fn rules(before: State, after: State, edit tx: Tx) {
-    State { lotteries, officers, envelopes, outcomes } = after
+    change = Change { before, after }
 
-    plans_are_fixed = lotteries.all_changes(before.lotteries, (_, earlier, later) => {
-      earlier is none or earlier?.plan == later?.plan
-    })
-
-    kept_plans = tx.keeps_rule("a lottery's plan is never changed or removed", plans_are_fixed)
-    proved require kept_plans
-
-    is_filled_in = lotteries.all_changes(before.lotteries, (_, earlier, later) => {
-      lottery = later else return true
-      earlier is not none or lottery.plan.is_filled_in()
-    })
-
-    kept_terms = tx.keeps_rule("a new lottery's min_kept and fallbacks are filled in", is_filled_in)
-    proved require kept_terms
-
-    methods_are_fixed = lotteries.all_changes(before.lotteries, (_, earlier, later) => {
-      lottery = later else return true
-      lottery.method == (earlier?.method else 3)
-    })
-
-    kept_methods =
-      tx.keeps_rule("a new lottery has method 3, and no method changes", methods_are_fixed)
-    proved require kept_methods
-
-    seeds_are_fixed = lotteries.all_changes(before.lotteries, (_, earlier, later) => {
-      was = earlier else return true
-      later is some(lottery) and was.seed.may_become(lottery.seed)
-    })
-
-    kept_seeds = tx.keeps_rule("a seed is never replaced, and is revealed once", seeds_are_fixed)
-    proved require kept_seeds
-
-    has_secret = lotteries.all_changes(before.lotteries, (_, earlier, later) => {
-      lottery = later else return true
-      earlier is not none or not commits_to_empty_secret(lottery.seed.coordinator_commitment)
-    })
-
-    kept_secrets = tx.keeps_rule("a new lottery's secret isn't empty", has_secret)
-    proved require kept_secrets
-
-    waits_for_deadline = lotteries.all_changes(before.lotteries, (_, earlier, later) => {
-      lottery = later else return true
-      not lottery.seed.is_revealed() or (earlier is not none and tx.now >= lottery.plan.deadline)
-    })
-
-    kept_deadline = tx.keeps_rule("a seed stays hidden until the deadline", waits_for_deadline)
-    proved require kept_deadline
-
-    locks_are_final = lotteries.all_changes(before.lotteries, (_, earlier, later) => {
-      lottery = later else return true
-      if earlier?.is_locked == true {
-        lottery.is_locked
-      } else {
-        not lottery.is_locked or tx.now >= lottery.plan.deadline
-      }
-    })
-
-    kept_locks = tx.keeps_rule("a lottery is locked from its deadline, for good", locks_are_final)
-    proved require kept_locks
-
-    has_wait = lotteries.all_changes(before.lotteries, (_, earlier, later) => {
-      lottery = later else return true
-      earlier is not none or lottery.plan.audit_seconds is not none
-    })
-
-    kept_waits = tx.keeps_rule("a new lottery has a wait", has_wait)
-    proved require kept_waits
-
-    counts_from_lock = lotteries.all_changes(before.lotteries, (_, earlier, later) => {
-      lottery = later else return true
-      locks_now = lottery.is_locked and earlier?.is_locked != true
-      if locks_now and lottery.plan.audit_seconds is some(seconds) {
-        lottery.closes_from == tx.now + Duration.from_seconds(seconds)
-      } else {
-        lottery.closes_from == earlier?.closes_from
-      }
-    })
-
-    kept_closes_from =
-      tx.keeps_rule("the wait counts from the lock, and its end never changes", counts_from_lock)
-    proved require kept_closes_from
-
-    has_waited = lotteries.all_changes(before.lotteries, (_, earlier, later) => {
-      lottery = later else return true
-      if not lottery.seed.is_revealed() or lottery.plan.audit_seconds is none { return true }
-      earlier is some(was) and was.is_locked and was.closes_from is some(end) and tx.now >= end
-    })
-
-    kept_audit_time = tx.keeps_rule("a seed stays hidden for the whole wait", has_waited)
-    proved require kept_audit_time
-
-    only_locks = lotteries.all_changes(before.lotteries, (_, earlier, later) => {
-      earlier is some(was)
-        and later == Lottery { ..was, is_locked: true, closes_from: later?.closes_from }
-    })
-
-    same_officers = officers.all_changes(before.officers, (_, _, _) => false)
-    kept_roles = tx.keeps_rule(
-      "only a coordinator runs a lottery",
-      tx.role >= coordinator_role or (only_locks and same_officers),
+    // A new lottery
+    starts_filled_in = tx.keeps_rule(
+      "a new lottery's min_kept and fallbacks are filled in",
+      change.starts_filled_in(),
     )
-    proved require kept_roles
+    proved require starts_filled_in
+    starts_with_wait = tx.keeps_rule("a new lottery has a wait", change.starts_with_wait())
+    proved require starts_with_wait
+    starts_with_method_3 =
+      tx.keeps_rule("a new lottery has method 3", change.starts_with_method_3())
+    proved require starts_with_method_3
+    starts_with_secret =
+      tx.keeps_rule("a new lottery's secret isn't empty", change.starts_with_secret())
+    proved require starts_with_secret
 
-    only_while_open = envelopes.all_changes(before.envelopes, ((id, _, _), _, _) => {
-      lotteries.get(id) is some(lottery)
-        and lottery.stage() is :open
-        and tx.now < lottery.plan.deadline
-    })
+    // A lottery's terms
+    plan_is_fixed =
+      tx.keeps_rule("a lottery's plan is never changed or removed", change.plan_is_fixed())
+    proved require plan_is_fixed
+    method_is_fixed = tx.keeps_rule("a lottery's method never changes", change.method_is_fixed())
+    proved require method_is_fixed
 
-    kept_profiles =
-      tx.keeps_rule("profiles change only in time, and while shown as open", only_while_open)
-    proved require kept_profiles
+    // The seed
+    seed_is_fixed =
+      tx.keeps_rule("a seed is never replaced, and is revealed once", change.seed_is_fixed())
+    proved require seed_is_fixed
+    seed_awaits_deadline =
+      tx.keeps_rule("a seed stays hidden until the deadline", change.seed_awaits_deadline(tx))
+    proved require seed_awaits_deadline
+    seed_awaits_auditors =
+      tx.keeps_rule("a seed stays hidden for the whole wait", change.seed_awaits_auditors(tx))
+    proved require seed_awaits_auditors
 
-    by_officers = envelopes.all_changes(before.envelopes, ((id, county, _), earlier, later) => {
-      author = earlier?.contents.owner else tx.user_id
-      before.is_officer(id, county, tx.user_id)
-        and (author == tx.user_id or not before.is_officer(id, county, author))
-        and (later is none or later?.contents.owner == tx.user_id)
-    })
+    // The lock and the wait
+    lock_is_final =
+      tx.keeps_rule("a lottery is locked from its deadline, for good", change.lock_is_final(tx))
+    proved require lock_is_final
+    wait_is_fixed = tx.keeps_rule(
+      "the wait counts from the lock, and its end never changes",
+      change.wait_is_fixed(tx),
+    )
+    proved require wait_is_fixed
 
-    kept_authors =
-      tx.keeps_rule("officers submit as themselves, and not over a colleague", by_officers)
-    proved require kept_authors
+    // Who may make a change
+    by_coordinator = tx.keeps_rule("only a coordinator runs a lottery", change.by_coordinator(tx))
+    proved require by_coordinator
+    by_officer = tx.keeps_rule(
+      "officers submit as themselves, and not over a colleague",
+      change.by_officer(tx),
+    )
+    proved require by_officer
 
-    seals_are_true = envelopes.all_changes(before.envelopes, (key, _, later) => {
-      saved = later else return true
-      access.has_true_seal(tx, key, saved)
-    })
-
-    kept_seals = tx.keeps_rule("a seal is that of the profile stored with it", seals_are_true)
-    proved require kept_seals
-
-    // A village in any other county would land in no wave.
-    in_the_plan = envelopes.all_changes(before.envelopes, ((id, county, _), _, _) => {
-      lotteries.get(id) is some(lottery) and lottery.plan.counties.any(it => it.code == county)
-    })
-
-    kept_counties = tx.keeps_rule("a village is in one of its plan's counties", in_the_plan)
-    proved require kept_counties
-
-    within_quota = envelopes.all_changes(before.envelopes, ((id, county, _), _, _) => {
-      envelopes.count_under((id, county)) <= max_villages_per_county
-    })
-
+    // Profiles
+    only_while_open = tx.keeps_rule(
+      "profiles change only in time, and while shown as open",
+      change.only_while_open(tx),
+    )
+    proved require only_while_open
+    seals_are_true =
+      tx.keeps_rule("a seal is that of the profile stored with it", change.seals_are_true(tx))
+    proved require seals_are_true
+    in_the_plan = tx.keeps_rule("a village is in one of its plan's counties", change.in_the_plan())
+    proved require in_the_plan
     tx.guard_rule(
       "a county keeps to its quota",
-      within_quota,
+      change.within_quota(),
       message: "This county has too many villages.",
     )
 
-    outcomes_are_final = outcomes.all_old_rows(before.outcomes, _ => false)
-    kept_outcomes = tx.keeps_rule("a draw is never repeated or removed", outcomes_are_final)
-    proved require kept_outcomes
-
-    outcomes_fit = outcomes.all_changes(before.outcomes, ((id, county), _, later) => {
-      report = later else return true
-      after.may_publish(id, county, report.outcome)
-    })
-
+    // Outcomes
+    outcomes_are_final =
+      tx.keeps_rule("a draw is never repeated or removed", change.outcomes_are_final())
+    proved require outcomes_are_final
     tx.guard_rule(
       "an outcome follows the reveal, and fits the stored plan and profiles",
-      outcomes_fit,
+      change.outcomes_fit(),
     )
   }
 }
