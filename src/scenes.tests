@@ -94,7 +94,7 @@ pub fn siaya_villages() -> List<Village> {
 // Busia is left with no villages.
 pub fn filled_lottery() -> Opened { open_lottery(siaya_villages()) }
 
-// test/upgraded.py says what these hold.
+// test/upgraded_method_1.py says what these hold.
 const old_files = embed "../test/support/method-1/data/"
 
 // Starts a minute before the deadline of a lottery that was announced before there was a wait.

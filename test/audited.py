@@ -1,16 +1,11 @@
 #!/usr/bin/env python3
 """The built service and the audit agree on varied lotteries, and the audit notices tampering."""
 import copy
-import os
 import random
-import subprocess
 import sys
-from pathlib import Path
 
-from support.service import Service, expect_lists_show_draws, random_profile
-
-sys.path.insert(0, str(Path(__file__).resolve().parents[1] / "audit"))
-import audit
+from support.auditing import audit, expect_lists_show_draws, fetch_published, run_audit
+from support.service import Service, random_profile
 
 rng = random.Random(1)
 
@@ -28,10 +23,6 @@ def random_lottery(title, nearby_meters, gaps, **more):
     limits = limits_of(gaps)
     plan = {"title": title, "nearby_meters": nearby_meters, "schedules": 300, "limits": limits, "counties": counties}
     return {**plan, **more}, profiles
-
-
-def run_audit(*arguments):
-    return subprocess.run([sys.executable, audit.__file__, *arguments], check=True, stdout=subprocess.PIPE).stdout
 
 
 def expect_noticed(published, path, change):
@@ -72,13 +63,15 @@ with Service() as service:
     draws = []
     for path, (plan, profiles) in zip(paths, lotteries):
         service.await_change(path, "stage", "open")
-        Path("record.json").write_bytes(run_audit("record", os.environ["URL"] + path))
+        recorded = run_audit("record", path)
+        assert recorded.status == 0, recorded.stderr
         service.close_lottery(path, plan)
         service.kill()
         service.start()
         draws += [service.await_draw(path, county) for county in profiles]
-        run_audit("check", os.environ["URL"] + path, "record.json")
-        expect_lists_show_draws(audit.fetch(os.environ["URL"] + path))
+        checked = run_audit("check", path, recorded.stdout)
+        assert checked.status == 0, checked
+        expect_lists_show_draws(fetch_published(path))
 
     outcomes = {draw.get("reason", "drawn") for draw in draws}
     assert outcomes == {"drawn", "too_few_villages", "too_many_villages", "no_schedule_kept", "too_few_kept"}, outcomes
@@ -86,7 +79,7 @@ with Service() as service:
     assert {made["tier"] for made in tries} == {0, 1, 2, 3} and any(draw.get("tier") for draw in draws)
     assert all(any(made["discarded"][fault] for made in tries) for fault in audit.FAULTS)
 
-    honest = audit.fetch(os.environ["URL"] + paths[0])
+    honest = fetch_published(paths[0])
     for place, change in [
         (["method"], lambda _: 1),
         (["method"], lambda _: 2),

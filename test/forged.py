@@ -4,11 +4,8 @@ import contextlib
 import io
 import itertools
 import random
-import sys
-from pathlib import Path
 
-sys.path.insert(0, str(Path(__file__).resolve().parents[1] / "audit"))
-import audit
+from support.auditing import audit
 
 SALT = "5a" * 32
 

@@ -6,21 +6,10 @@ It was killed with one lottery drawn, one closed but not yet drawn, one locked a
 Siaya has groups of 3, 3, 2, 2 and 2 in two waves of 7, which only the shuffled order can balance.
 Busia has a draw, and Kitui has no villages. Don't make these files again with a later build.
 """
-import json
-import os
-import shutil
-import sys
-from pathlib import Path
+from support.service import Service
+from support.stored import expect_confirmed, restore
 
-from support.service import Service, audit_status, expect_lists_show_draws
-
-sys.path.insert(0, str(Path(__file__).resolve().parents[1] / "audit"))
-import audit
-
-STORED = Path(__file__).resolve().parent / "support" / "method-2"
-
-shutil.copytree(STORED / "data", "data")
-records = [json.loads(line) for line in (STORED / "records.jsonl").read_text().splitlines()]
+records = restore(method=2)
 assert [record["plan"]["title"] for record in records] == ["closed", "drawing", "locked", "open"]
 
 with Service(officer_name="bo") as service:
@@ -37,10 +26,5 @@ with Service(officer_name="bo") as service:
         if record["stage"] == "closed":
             assert draws == record["draws"]
 
-        published = audit.fetch(os.environ["URL"] + path)
-        audit.compare_with_record(published, record)
-        audit.check(published)
-        assert audit_status(path, record) == (0 if record["stage"] == "awaiting_secret" else 2)
-        expect_lists_show_draws(published)
-        for shown in [before, published]:
+        for shown in [before, expect_confirmed(record)]:
             assert shown["method"] == 2 and shown["plan"] == plan, shown

@@ -5,31 +5,19 @@ support/method-3 has the data that the last such build wrote, and the records th
 before closing and after the draw. That build was changed only to make the service's secret "a", so
 that the seed is the hash of "ab". Don't make these files again with a later build.
 """
-import json
-import os
-import shutil
-import sys
-from pathlib import Path
 from urllib.parse import quote
 
-from support.service import Service, audit_status
+from support.service import Service
+from support.stored import expect_confirmed, restore
 
-sys.path.insert(0, str(Path(__file__).resolve().parents[1] / "audit"))
-import audit
-
-STORED = Path(__file__).resolve().parent / "support" / "method-3"
-
-shutil.copytree(STORED / "data", "data")
-locked, drawn = [json.loads(line) for line in (STORED / "records.jsonl").read_text().splitlines()]
+locked, drawn = restore(method=3)
+assert [locked["stage"], drawn["stage"]] == ["awaiting_secret", "closed"]
 path = f"/lotteries/{drawn['id']}"
 
 with Service(officer_name="bo") as service:
-    published = audit.fetch(os.environ["URL"] + path)
+    expect_confirmed(locked)
+    published = expect_confirmed(drawn)
     assert published["draws"] == drawn["draws"]
-    for record in [locked, drawn]:
-        audit.compare_with_record(published, record)
-    audit.check(published)
-    assert [audit_status(path, record) for record in [locked, drawn]] == [0, 2]
 
     waves, chances = [1, 1, 2, 1, 2, 2], [0.55, 0.55, 0.45, 0.55, 0.4, 0.5]
     listed = {village["code"]: {**village, "wave": wave, "chance_first": chance}

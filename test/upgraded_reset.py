@@ -1,15 +1,14 @@
 #!/usr/bin/env python3
 """A coordinator whom an earlier build stored can be reset. Unlike a scene, this uses real hashes."""
 import os
-import shutil
 import subprocess
-from pathlib import Path
 
 from support.service import PASSWORD, Service
+from support.stored import restore
 
 NEW_PASSWORD = "a newer long phrase"
 
-shutil.copytree(Path(__file__).resolve().parent / "support" / "method-3" / "data", "data")
+restore(method=3)
 
 # A scene can't pass a password that isn't UTF-8, with which nobody could log in.
 garbled = {"COORDINATOR_RESET": "1", "COORDINATOR_NAME": "wanjiru", "COORDINATOR_PASSWORD": b"a long phr\xe4se"}

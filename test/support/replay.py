@@ -11,18 +11,16 @@ import json
 import runpy
 import sys
 from collections import namedtuple
-from pathlib import Path
 from unittest import mock
 from urllib.parse import parse_qs, urlsplit
 
-from support.service import AUDIT
+from support.auditing import Run, audit, saved
 
 PAGE_SIZE = 4
 NAMES = {"a1": "Ng'iya", "b1": "Nyang\u2019oma Kogelo", "c1": "Bar Olengo",
          "d1": "M\u0169thiga", "e1": "Mu\u0303thiga East", "f1": "Muthiga"}
 
 Stages = namedtuple("Stages", "open locked pending drawn")
-Run = namedtuple("Run", "status stdout stderr")
 
 
 def run_lottery(service):
@@ -88,18 +86,18 @@ def reply_to(url, snapshot):
     raise AssertionError(f"the service has no {url}")
 
 
-def run_audit(snapshots, *arguments):
+def replay_audit(snapshots, *arguments):
     """The last snapshot answers all the requests that are left."""
     upcoming = itertools.chain(snapshots, itertools.repeat(snapshots[-1]))
 
     def urlopen(url, timeout):
         return io.StringIO(json.dumps(reply_to(url, next(upcoming))))
 
-    with (mock.patch("urllib.request.urlopen", urlopen), mock.patch("sys.argv", [AUDIT, *arguments]),
+    with (mock.patch("urllib.request.urlopen", urlopen), mock.patch("sys.argv", [audit.__file__, *arguments]),
           contextlib.redirect_stdout(io.StringIO()) as stdout, contextlib.redirect_stderr(io.StringIO()) as stderr):
         status = 0
         try:
-            runpy.run_path(AUDIT, run_name="__main__")
+            runpy.run_path(audit.__file__, run_name="__main__")
         except SystemExit as stop:
             status = stop.code or 0
         if isinstance(status, str):  # This is what Python does with a message.
@@ -109,12 +107,9 @@ def run_audit(snapshots, *arguments):
 
 
 def record(snapshots):
-    return run_audit(snapshots, "record", "lottery")
+    return replay_audit(snapshots, "record", "lottery")
 
 
 def check(snapshots, *records):
     """Takes each record as its text."""
-    paths = [f"record-{number}.json" for number in range(len(records))]
-    for path, text in zip(paths, records):
-        Path(path).write_text(text)
-    return run_audit(snapshots, "check", "lottery", *paths)
+    return replay_audit(snapshots, "check", "lottery", *saved(records))

@@ -3,13 +3,10 @@ import http.client
 import json
 import os
 import subprocess
-import sys
 import time
 from datetime import datetime, timedelta, timezone
 from hashlib import sha256
-from pathlib import Path
 
-AUDIT = str(Path(__file__).resolve().parents[2] / "audit" / "audit.py")
 PASSWORD = "a long phrase"
 
 
@@ -78,21 +75,6 @@ class Service:
 
     def await_draw(self, path, county):
         return self.await_change(f"{path}/counties/{county}/draw", "status", "pending")
-
-
-def audit_status(path, record):
-    """Returns the exit status of the audit's check of this lottery, given this record."""
-    Path("record.json").write_text(json.dumps(record))
-    return subprocess.run([sys.executable, AUDIT, "check", os.environ["URL"] + path, "record.json"]).returncode
-
-
-def expect_lists_show_draws(published):
-    """Takes what the audit fetched. A list has its own county's waves and chances, or none."""
-    def starts(villages):
-        return [(it["code"], it["wave"], it["chance_first"]) for it in villages if it.keys() & {"wave", "chance_first"}]
-
-    for county, draw in published["draws"].items():
-        assert starts(published["villages"][county]) == starts(draw.get("villages", [])), county
 
 
 def random_profile(rng, degrees):
