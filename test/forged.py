@@ -6,6 +6,7 @@ import itertools
 import random
 
 from support.auditing import audit
+from support.runner import run_tests
 
 SALT = "5a" * 32
 
@@ -189,14 +190,4 @@ def test_an_earlier_method_cannot_hide_a_fallback():
     assert not any(passes_audit(trios_and_pairs(5, method=method)) for method in [1, 2])
 
 
-test_a_seal_opens_in_just_one_way()
-test_a_name_cannot_hide_a_second_profile()
-test_a_village_cannot_have_two_profiles_to_choose_from()
-test_a_lottery_is_confirmed_only_if_each_village_is_in_it_once()
-test_a_record_that_cannot_show_a_swap_gets_a_warning()
-test_a_draw_is_confirmed_only_by_the_method_that_is_shown_and_recorded()
-test_an_unknown_method_is_refused_even_if_nothing_was_dealt()
-test_a_draw_is_confirmed_only_from_the_first_try_that_keeps_enough()
-test_a_wrong_tier_or_count_is_refused_and_so_is_a_missing_try()
-test_the_fallbacks_and_min_kept_are_the_recorded_ones_even_if_they_changed_nothing()
-test_an_earlier_method_cannot_hide_a_fallback()
+run_tests(globals())

@@ -5,6 +5,7 @@ import itertools
 import json
 
 from support.replay import check, record, run_lottery, with_counties
+from support.runner import run_tests
 from support.service import Service
 
 with Service() as service:
@@ -85,9 +86,4 @@ def test_a_check_passes_only_if_some_record_is_full_and_none_disagrees():
             assert check([siaya.drawn], *records).status == expected
 
 
-test_whenever_the_lottery_moves_on_a_record_is_full_only_if_all_of_it_is_from_the_wait()
-test_any_opened_profile_makes_a_record_too_late_whatever_stage_is_shown()
-test_a_check_passes_only_if_some_record_is_full_and_none_disagrees()
-test_only_a_record_from_the_wait_is_full()
-test_a_lottery_that_closes_during_a_record_makes_it_too_late()
-test_an_earlier_audits_record_is_full_unless_it_shows_a_closing()
+run_tests(globals())

@@ -5,6 +5,7 @@ import itertools
 import json
 
 from support.replay import check, record, run_lottery, with_counties
+from support.runner import run_tests
 from support.service import Service
 
 with Service() as service:
@@ -72,7 +73,4 @@ def test_a_village_passes_only_with_just_what_its_countys_draw_gives_it():
                 assert (checked.status == 0) == (snapshot is lottery.drawn)
 
 
-test_a_village_passes_only_with_just_what_its_countys_draw_gives_it()
-test_a_wrong_or_missing_wave_or_chance_is_named()
-test_a_county_with_no_draw_passes_only_if_it_lists_no_wave()
-test_an_honest_draw_is_never_called_false_whenever_it_finishes()
+run_tests(globals())
