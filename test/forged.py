@@ -1,7 +1,5 @@
 #!/usr/bin/env python3
 """Plays a dishonest service, which has to give out its seals first and learns the seed later."""
-import contextlib
-import io
 import itertools
 import random
 
@@ -112,14 +110,6 @@ def test_a_lottery_is_confirmed_only_if_each_village_is_in_it_once():
             villages[county].append(sealed(county, code, households=households))
         codes = sorted(code for _, code, _ in entries)
         assert is_confirmed(villages, villages) == (codes == ["v0", "v1", "v2"]), entries
-
-
-def test_a_record_that_cannot_show_a_swap_gets_a_warning():
-    villages = {"siaya": [sealed("siaya", "v0")]}
-    for stage, is_in_time in [("open", False), ("awaiting_secret", True), ("closed", False)]:
-        with contextlib.redirect_stdout(io.StringIO()) as printed:
-            audit.compare_with_record(closed(villages), announced(stage, villages))
-        assert (printed.getvalue() == "") == is_in_time, stage
 
 
 def test_a_draw_is_confirmed_only_by_the_method_that_is_shown_and_recorded():

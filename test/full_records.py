@@ -28,6 +28,14 @@ def as_an_earlier_audit_saved(lottery_from, villages_from, draws_from):
     return json.dumps({**lottery_from["lottery"], "villages": villages_from["villages"], "draws": draws_from["draws"]})
 
 
+def with_another_seal(text):
+    return text.replace(siaya.locked["villages"]["siaya"][2]["seal"], "0" * 64)
+
+
+def with_another_plan(text):
+    return text.replace('"schedules": 20', '"schedules": 21')
+
+
 def test_only_a_record_from_the_wait_is_full():
     early, full, late = [record([snapshot]) for snapshot in [siaya.open, siaya.locked, siaya.drawn]]
     assert (full.status, full.stderr) == (0, "")
@@ -70,12 +78,6 @@ def test_any_opened_profile_makes_a_record_too_late_whatever_stage_is_shown():
 
 
 def test_a_check_passes_only_if_some_record_is_full_and_none_disagrees():
-    def with_another_seal(text):
-        return text.replace(siaya.locked["villages"]["siaya"][2]["seal"], "0" * 64)
-
-    def with_another_plan(text):
-        return text.replace('"schedules": 20', '"schedules": 21')
-
     early, full, late = [record([snapshot]).stdout for snapshot in [siaya.open, siaya.locked, siaya.drawn]]
     cut_off = record([siaya.locked, siaya.drawn]).stdout
     harmless = [early, with_another_seal(early), cut_off, late]  # A profile may change until the deadline.
@@ -84,6 +86,25 @@ def test_a_check_passes_only_if_some_record_is_full_and_none_disagrees():
         for records in itertools.permutations([full, *harmless, *disagreeing], count):
             expected = 1 if set(records) & set(disagreeing) else 0 if full in records else 2
             assert check([siaya.drawn], *records).status == expected
+
+
+def test_a_record_that_was_begun_outside_the_wait_gets_a_warning_once_it_agrees():
+    early, full, late = [record([snapshot]).stdout for snapshot in [siaya.open, siaya.locked, siaya.drawn]]
+    cut_off = record([siaya.locked, siaya.drawn]).stdout
+    before = "The record is from before the deadline, so its seals weren't compared.\n"
+    after = "The record is from after closing, so it can't show a swap that was made at closing.\n"
+    verdict = "siaya: drawn, as published\n"
+    for records, printed in [
+        ([early], before + verdict),
+        ([record([siaya.open, siaya.drawn]).stdout], before + verdict),
+        ([full], verdict),
+        ([cut_off], verdict),
+        ([late], after + verdict),
+        ([late, full, early], after + before + verdict),
+        ([early, with_another_seal(late)], before),
+        ([with_another_plan(early), late], ""),
+    ]:
+        assert check([siaya.drawn], *records).stdout == printed
 
 
 run_tests(globals())
