@@ -1,8 +1,8 @@
 #!/usr/bin/env python3
 """Checks a lottery from what its service publishes, by following METHOD.md.
 
-    audit.py record LOTTERY_URL > record.json    before closing, saves the plan, method, commitments and seals
-    audit.py check LOTTERY_URL [record.json]     after closing, does the whole draw again
+    audit.py record LOTTERY_URL > record.json      before closing, saves the plan, method, commitments and seals
+    audit.py check LOTTERY_URL [record.json ...]   after closing, compares each record and does the draw again
 
 It exits with 0 for a full record, or a check that agrees with one. It exits with 1 if anything isn't
 confirmed, and with 2 if the only fault is that no record is full.
@@ -213,7 +213,8 @@ def redo_draw(method, plan, county, profiles, seed):
     return outcome
 
 
-def start_of(village):
+def wave_and_chance(village):
+    """Returns whichever of the two a list or a draw shows for this village."""
     return {key: village[key] for key in ["wave", "chance_first"] if key in village}
 
 
@@ -239,7 +240,7 @@ def fetch(url):
         county_url = f"{url}/counties/{code}"
         villages = list_villages(county_url)
         draw = get(f"{county_url}/draw")
-        if draw["status"] == "drawn" and not all(map(start_of, villages)):
+        if draw["status"] == "drawn" and not all(map(wave_and_chance, villages)):
             villages = list_villages(county_url)  # The draw may have finished since the list was begun.
         published["villages"][code], published["draws"][code] = villages, draw
     return published
@@ -251,17 +252,41 @@ def take_record(url):
     return record
 
 
-def why_not_full(record):
-    """Returns None for a full record, whose seals were all read while they were final and the seed unknown."""
-    # An earlier audit saved no stage_after. But it read each county's draw after its seals.
-    stages = {record["stage"], record.get("stage_after", record["stage"])}
-    has_outcome = any(draw["status"] != "pending" for draw in record["draws"].values())
-    has_profile = any("profile" in village for villages in record["villages"].values() for village in villages)
-    if "closed" in stages or has_outcome or has_profile:
-        return "it's too late, since the lottery closed before the record was finished"
-    if stages != {"awaiting_secret"}:
-        return "it's too early, so take another once the lottery shows awaiting_secret"
-    return None
+class Timing:
+    """What a record is good for, given when it was taken. That's two questions, with different rules.
+
+    Can it show a swap? That goes by when it was begun, since seals are final from the lock on. So a
+    record that isn't full may still count against the lottery.
+
+    Can it rule one out? Only if it's full: begun after the lock, and finished before the seed was known.
+    """
+
+    def __init__(self, record):
+        self.record = record
+
+    def has_final_seals(self):
+        return self.record["stage"] != "open"
+
+    def warning(self):
+        """Says what a comparison leaves out if the record was begun outside the wait, or returns None."""
+        if not self.has_final_seals():
+            return "The record is from before the deadline, so its seals weren't compared."
+        if self.record["stage"] == "closed":
+            return "The record is from after closing, so it can't show a swap that was made at closing."
+        return None
+
+    def why_not_full(self):
+        """Returns None for a full record."""
+        record = self.record
+        # An earlier audit saved no stage_after. But it read each county's draw after its seals.
+        stages = {record["stage"], record.get("stage_after", record["stage"])}
+        has_outcome = any(draw["status"] != "pending" for draw in record["draws"].values())
+        has_profile = any("profile" in village for villages in record["villages"].values() for village in villages)
+        if "closed" in stages or has_outcome or has_profile:
+            return "it's too late, since the lottery closed before the record was finished"
+        if stages != {"awaiting_secret"}:
+            return "it's too early, so take another once the lottery shows awaiting_secret"
+        return None
 
 
 def compare_with_record(published, record):
@@ -273,18 +298,13 @@ def compare_with_record(published, record):
         return {(county, village["code"], village["seal"])
                 for county, villages in lottery["villages"].items() for village in villages}
 
-    if record["stage"] == "open":
-        print("The record is from before the deadline, so its seals weren't compared.")
-    else:
+    if Timing(record).has_final_seals():
         require(seals(published) == seals(record), "the seals aren't the recorded ones")
-
-    if record["stage"] == "closed":
-        print("The record is from after closing, so it can't show a swap that was made at closing.")
 
 
 def compare_list_with_draw(county, villages, draw):
-    listed = {village["code"]: start_of(village) for village in villages}
-    drawn = {village["code"]: start_of(village) for village in draw.get("villages", [])}
+    listed = {village["code"]: wave_and_chance(village) for village in villages}
+    drawn = {village["code"]: wave_and_chance(village) for village in draw.get("villages", [])}
     for code in listed | drawn:
         shown, expected = listed.get(code, {}), drawn.get(code, {})
         require(shown == expected and bool not in map(type, shown.values()),  # Python takes true for 1.
@@ -325,17 +345,19 @@ def main(arguments):
         case ["record", url]:
             record = take_record(url)
             print(json.dumps(record, indent=1))
-            if why := why_not_full(record):
+            if why := Timing(record).why_not_full():
                 raise NoFullRecord(why)
         case ["check", url, *paths]:
             published = fetch(url)
             records = [json.loads(Path(path).read_text()) for path in paths]
             for record in records:
                 compare_with_record(published, record)
+                if warning := Timing(record).warning():
+                    print(warning)
             check(published)
             for county, draw in published["draws"].items():
                 print(f"{county}: {draw['status']}, as published")
-            if all(why_not_full(record) for record in records):
+            if all(Timing(record).why_not_full() for record in records):
                 raise NoFullRecord("a swapped profile can't be ruled out")
         case _:
             sys.exit(__doc__)

@@ -31,7 +31,7 @@ def expect_noticed(published, path, change):
         holder = holder[key]
     holder[path[-1]] = change(holder[path[-1]])
     if path[0] == "draws":  # A forger would make the list agree.
-        starts = {it["code"]: audit.start_of(it) for it in forged["draws"][path[1]].get("villages", [])}
+        starts = {it["code"]: audit.wave_and_chance(it) for it in forged["draws"][path[1]].get("villages", [])}
         for village in forged["villages"][path[1]]:
             del village["wave"], village["chance_first"]
             village.update(starts.get(village["code"], {}))

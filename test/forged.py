@@ -31,7 +31,7 @@ def announced(stage, villages, **terms):
 
 def with_draws(published, draws):
     """Publishes these draws, and lists each village with the wave and chance that they give it."""
-    starts = {it["code"]: audit.start_of(it) for draw in draws.values() for it in draw.get("villages", [])}
+    starts = {it["code"]: audit.wave_and_chance(it) for draw in draws.values() for it in draw.get("villages", [])}
     villages = {county: [{**village, **starts.get(village["code"], {})} for village in listed]
                 for county, listed in published["villages"].items()}
     return {**published, "villages": villages, "draws": draws}
