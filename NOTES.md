@@ -44,6 +44,9 @@ None.
 - Names match from closing on, even while the draw is pending. Each page is answered as things stand then, so a search that's paged across closing has to start again to find earlier names.
 - A `q` that has only what a search ignores, such as a lone combining accent, matches every village.
 
+### The audit
+- A record that shows any sign of closing is too late, even if it was begun too early. One from an earlier audit, which read the stage only once, is full if that was `awaiting_secret`, and it holds no opened profile and no outcome.
+
 ### Accounts
 - Anyone can make an account, which has no rights until it's appointed. Its name can't look like an email address, since nothing here could confirm one. Accounts aren't deleted, and an officer who loses a password makes a new one.
 - Any coordinator may manage any lottery, but closing needs its secret. A coordinator can't be removed.
